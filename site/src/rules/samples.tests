@@ -1,0 +1,22 @@
+// Hulls with known damage, for other tests to use.
+import ./geometry { Rect, cm }
+import ./hull { Hull }
+import ./pose { Heading, Pose }
+import ./walls { Walls }
+
+// The boat points east, so its starboard side is toward the bottom.
+pub const at_origin = Pose { x: 0, y: 0, heading: Heading(0) }
+
+pub fn rect_in_cm(left: Int, top: Int, right: Int, bottom: Int) -> Rect {
+  Rect { left: left * cm, top: top * cm, right: right * cm, bottom: bottom * cm }
+}
+
+pub fn open_floor_with(take blocks: List<Rect>) -> Walls {
+  Walls { rooms: [rect_in_cm(-9000, -9000, 9000, 9000)], blocks }
+}
+
+pub fn hull_without(take bites: List<Rect>) -> Hull {
+  var hull = Hull()
+  hull.shave(at_origin, open_floor_with(bites))
+  hull
+}

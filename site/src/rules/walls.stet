@@ -1,0 +1,35 @@
+// What's floor and what's wall. Everything outside the rooms is wall, and so are the blocks that
+// stand inside them, such as the jambs of a doorway.
+import ./geometry { Point, Rect }
+
+pub data Walls { rooms: List<Rect>, blocks: List<Rect> }
+
+pub fn Walls.has(self, point: Point) -> Bool {
+  claim result
+    == (every room in @rooms { not room.has(point) } or any block in @blocks { block.has(point) })
+
+  not @rooms.any(room => room.has(point)) or @blocks.any(block => block.has(point))
+}
+
+// Whether an area lies in one room, with no block in it.
+pub fn Walls.leave_clear(self, area: Rect) -> Bool {
+  claim if result {
+    every point: Point {
+      if area.has(point) { not @has(point) }
+    }
+  }
+
+  @rooms.any(room => room.holds(area)) and not @blocks.any(block => block.overlaps(area))
+}
+
+// The few walls that matter inside an area, which are much quicker to search.
+pub fn Walls.near(self, area: Rect) -> Walls {
+  claim every point: Point {
+    if area.has(point) { result.has(point) == @has(point) }
+  }
+
+  Walls {
+    rooms: @rooms.filter(room => room.overlaps(area)),
+    blocks: @blocks.filter(block => block.overlaps(area)),
+  }
+}
