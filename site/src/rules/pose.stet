@@ -57,3 +57,6 @@ pub fn Pose.turned(self, angle: Int) -> Pose {
 pub fn Pose.offset_of(self, point: Point) -> Int {
   ((point.y - @y) * @heading.cos - (point.x - @x) * @heading.sin) / cm
 }
+
+// The floor round the mast. The helpers won't force this part of the boat into a wall.
+pub fn Pose.core(self) -> Rect { Rect.around(@mast(), 20 * cm, 20 * cm) }

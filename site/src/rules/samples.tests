@@ -1,7 +1,10 @@
-// Hulls with known damage, for other tests to use.
+// Floors, routes and damaged hulls, for other tests to use.
+import ./carry { Button }
 import ./geometry { Rect, cm }
+import ./guide { Guide }
 import ./hull { Hull }
 import ./pose { Heading, Pose }
+import ./route { Route }
 import ./walls { Walls }
 
 // The boat points east, so its starboard side is toward the bottom.
@@ -19,4 +22,9 @@ pub fn hull_without(take bites: List<Rect>) -> Hull {
   var hull = Hull()
   hull.shave(at_origin, open_floor_with(bites))
   hull
+}
+
+// Goes seven meters east. With no guide, every pivot is to starboard.
+pub fn hall_route() -> Route {
+  Route.record(at_origin, Guide { points: [] }, List.filled(350, Button.up))
 }

@@ -1,0 +1,46 @@
+import ./design { Side }
+import ./geometry { cm }
+import ./samples { hall_route, rect_in_cm }
+
+// A wide hall, with a doorway 150 cm wide that's three meters from the mast.
+fn hall() -> Plan {
+  jambs = [rect_in_cm(300, -200, 324, -75), rect_in_cm(300, 75, 324, 200)]
+  walls = Walls { rooms: [rect_in_cm(-200, -200, 1000, 200)], blocks: jambs }
+  Plan.around(hall_route(), walls, rect_in_cm(400, -200, 1000, 200))
+}
+
+fn haul_with(holds: [(Button, Int)]) -> Haul {
+  plan = hall()
+  var haul = Haul(plan)
+  for (button, ticks) in holds {
+    for _ in 0..ticks { haul.step(button, plan) }
+  }
+
+  haul
+}
+
+test "the boat is out once all of it is in the garden, and then it stops" {
+  expect not haul_with([(:up, 279)]).is_out
+  haul = haul_with([(:up, 400)])
+  expect haul.is_out and haul.ticks == 280 and haul.hull.is_unscratched()
+  expect Haul.rehearse(hall()) == haul
+}
+
+test "a crooked line through a doorway shaves that side, and slows the helpers" {
+  haul = haul_with([(:down, 14), (:up, 900)])
+  expect haul.is_out and haul.ticks > 330
+  expect haul.hull.lost_from(Side.starboard) > 50 and haul.hull.lost_from(Side.port) == 0
+}
+
+test "a boat that's pushed square at a wall is ground down to its mast, and stops there" {
+  haul = haul_with([(:down, 126), (:up, 600)])
+  expect haul.is_jammed and not haul.is_out
+  expect 179 * cm < haul.carry.pose.y <= 180 * cm
+  expect haul.hull.kept.map(cell => cell.ahead).max() == 18
+}
+
+test "a jammed boat can still be pivoted free" {
+  haul = haul_with([(:down, 126), (:up, 600), (:down, 700), (:up, 30)])
+  expect not haul.is_jammed and haul.carry.pose.y < 170 * cm
+  expect not haul.hull.kept.is_empty()
+}
