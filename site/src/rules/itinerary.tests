@@ -1,0 +1,26 @@
+import random
+
+fn itinerary_of(house: House) -> Itinerary {
+  var rng = random.new(house)
+  Itinerary(house, edit rng)
+}
+
+test "the recording goes where the draft meant it to" (house: House) {
+  route = itinerary_of(house).route
+  var pushed_to = List<Point>()
+  for tick, button in route.buttons {
+    if button == :up { pushed_to.push(route.pose_at(tick + 1).mast()) }
+  }
+
+  expect pushed_to == route.guide.points
+  expect route.last_pose().heading == Heading(0)
+}
+
+test "each turn begins and ends square to the walls" (house: House) {
+  itinerary = itinerary_of(house)
+  expect itinerary.turns.size == turn_count(house)
+  for turn in itinerary.turns {
+    expect itinerary.route.pose_at(turn.from).heading.angle % (90 * degree) == 0
+    expect itinerary.route.pose_at(turn.to).heading.angle % (90 * degree) == 0
+  }
+}
