@@ -35,6 +35,10 @@ pub fn Cell.side(self) -> Side { side_of(@across) }
 
 pub const cells: List<Cell> = lay_out_cells()
 
+// The outermost cell on each side, all the way from the stern to the bow.
+pub const gunwale: List<Cell> =
+  cells.filter(cell => not is_inside(cell.ahead, cell.across.abs() + cell_size))
+
 // How far the side of the boat is from its keel. It's widest just behind the mast, and curves to a
 // point at the bow and to a flat transom at the stern.
 pub fn half_width_at(ahead: F64) -> F64 {

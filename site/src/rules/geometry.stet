@@ -43,14 +43,20 @@ pub fn Rect.overlaps(self, other: Rect) -> Bool {
   @left <= other.right and other.left <= @right and @top <= other.bottom and other.top <= @bottom
 }
 
-pub fn Rect.grown(self, margin: Int) -> Rect {
-  Rect {
-    left: @left - margin,
-    top: @top - margin,
-    right: @right + margin,
-    bottom: @bottom + margin,
-  }
+pub fn Rect.corners(self) -> [Point; 4] {
+  [
+    Point { x: @left, y: @top },
+    Point { x: @right, y: @top },
+    Point { x: @right, y: @bottom },
+    Point { x: @left, y: @bottom },
+  ]
 }
+
+pub fn Rect.widened(self, by_x: Int, by_y: Int) -> Rect {
+  Rect { left: @left - by_x, top: @top - by_y, right: @right + by_x, bottom: @bottom + by_y }
+}
+
+pub fn Rect.grown(self, margin: Int) -> Rect { @widened(margin, margin) }
 
 // The smallest rectangle that holds both.
 pub fn Rect.joined(self, other: Rect) -> Rect {

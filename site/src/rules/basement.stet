@@ -1,0 +1,64 @@
+// The basement of a house: its plan, and what each room is used for.
+import random
+import ./architect { propose_walls }
+import ./geometry { Point, Rect }
+import ./house { House }
+import ./itinerary { Itinerary }
+import ./plan { Plan }
+
+pub table RoomKind | label: Str {
+  workshop         | "Workshop"
+  hall             | "Hall"
+  laundry          | "Laundry"
+  boiler_room      | "Boiler room"
+  den              | "Den"
+  wine_cellar      | "Wine cellar"
+  pantry           | "Pantry"
+  playroom         | "Playroom"
+  coal_hole        | "Coal hole"
+  library          | "Library"
+  garden           | "Garden"
+}
+
+pub data Room { kind: RoomKind, area: Rect }
+
+pub type Basement {
+  pub readonly house: House,
+  pub readonly plan: Plan,
+  pub readonly rooms: List<Room>,
+}
+
+pub fn Basement.new(house: House) -> Basement {
+  var rng = random.new(house)
+  itinerary = Itinerary(house, edit rng)
+  proposed = propose_walls(itinerary, house, edit rng)
+  garden = proposed.rooms.last() else panic("there's no garden")
+  plan = Plan.around(itinerary.route, proposed, garden)
+
+  var uses = RoomKind.all.filter(kind => kind is not (:workshop | :hall | :garden))
+  rng.shuffle(edit uses)
+  var rooms = List<Room>()
+  for index, area in plan.walls.rooms {
+    rooms.push(Room { kind: kind_of_room(index, proposed.rooms.size, uses), area })
+  }
+
+  Basement { house, plan, rooms }
+}
+
+// Any floor that the plan had to dig comes after the proposed rooms, and counts as a hall.
+fn kind_of_room(index: Int, proposed_count: Int, uses: [RoomKind]) -> RoomKind {
+  if index == 0 { return :workshop }
+  if index == proposed_count - 1 { return :garden }
+  if index % 2 == 1 or index >= proposed_count { :hall } else { uses[index / 2 - 1] }
+}
+
+pub fn Basement.bounds(self) -> Rect {
+  var bounds = @plan.garden
+  for room in @rooms { bounds = bounds.joined(room.area) }
+  bounds
+}
+
+// A hall runs on under the rooms at its ends, so it counts only where they don't.
+pub fn Basement.room_at(self, spot: Point) -> RoomKind {
+  @rooms.first_where(room => room.kind != :hall and room.area.has(spot))?.kind else :hall
+}
