@@ -67,3 +67,15 @@ pub fn Rect.joined(self, other: Rect) -> Rect {
     bottom: max(@bottom, other.bottom),
   }
 }
+
+// What's left of this rectangle outside another, in up to four pieces.
+pub fn Rect.minus(self, hole: Rect) -> List<Rect> {
+  if not @overlaps(hole) { return [self] }
+  (top, bottom) = (max(@top, hole.top), min(@bottom, hole.bottom))
+  [
+    Rect { ..self, bottom: top },
+    Rect { ..self, top: bottom },
+    Rect { left: @left, top, right: hole.left, bottom },
+    Rect { left: hole.right, top, right: @right, bottom },
+  ].filter(piece => piece.width() > 0 and piece.height() > 0)
+}

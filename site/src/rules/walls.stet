@@ -33,3 +33,10 @@ pub fn Walls.near(self, area: Rect) -> Walls {
     blocks: @blocks.filter(block => block.overlaps(area)),
   }
 }
+
+// The walls as a plan would show them: the blocks, and a band of some thickness round the rooms.
+pub fn Walls.masonry(self, thickness: Int) -> List<Rect> {
+  var pieces = @rooms.map(room => room.grown(thickness))
+  for room in @rooms { pieces = pieces.flat_map(piece => piece.minus(room)) }
+  pieces + @blocks
+}

@@ -1,0 +1,30 @@
+// The game's one button, which any of several keys and fingers can hold down.
+import ./rules/carry { Button }
+
+pub type Holder = key(Text) | pointer(Int)
+
+var holders = Set<Holder>()
+
+// A tap may begin and end between two ticks, and it still has to count.
+var is_tap_waiting = false
+
+pub live is_held = not @holders.is_empty()
+
+pub fn press(take holder: Holder) {
+  @holders.add(holder)
+  @is_tap_waiting = true
+}
+
+pub fn release(holder: Holder) { _ = @holders.swap_remove(holder) }
+
+pub fn release_all() {
+  @holders = Set<Holder>()
+  @is_tap_waiting = false
+}
+
+// What the button does in this tick.
+pub fn read() -> Button {
+  is_down = @is_held or @is_tap_waiting
+  @is_tap_waiting = false
+  if is_down { :down } else { :up }
+}

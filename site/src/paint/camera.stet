@@ -1,0 +1,38 @@
+// Which part of the world is on the screen.
+import browser
+import ../rules/geometry { Point, Rect, cm }
+import ../rules/vector { Vector }
+import ./pen { Pen }
+
+// The zoom is in pixels to a centimeter.
+pub data Camera { center: Vector, zoom: F64 }
+
+// The canvas's size in CSS pixels, and how many of its own pixels each of those has across it.
+pub data Screen { width: F64, height: F64, density: F64 }
+
+// Shows `span` centimeters each way, or a little less across a phone.
+pub fn Camera.on(subject: Vector, span: F64, screen: Screen) -> Camera {
+  Camera { center: subject, zoom: min(screen.width * 1.25, screen.height) / span }
+}
+
+pub fn Camera.ease_toward(edit self, goal: Camera, seconds: F64) {
+  share = 1.0 - (-4.0 * seconds).exp()
+  @center += (goal.center - @center) * share
+  @zoom += (goal.zoom - @zoom) * share
+}
+
+pub fn Camera.aim(self, pen: Pen, screen: Screen) {
+  pen.set_transform(screen.density, 0, 0, screen.density, 0, 0)
+  pen.translate(screen.width / 2.0, screen.height / 2.0)
+  pen.scale(@zoom, @zoom)
+  pen.translate(-@center.x, -@center.y)
+}
+
+// What's in view, with a margin for things that overlap its edge.
+pub fn Camera.view(self, screen: Screen) -> Rect {
+  middle = Point { x: in_units(@center.x), y: in_units(@center.y) }
+  Rect.around(middle, in_units(screen.width / 2.0 / @zoom), in_units(screen.height / 2.0 / @zoom))
+    .grown(80 * cm)
+}
+
+fn in_units(centimeters: F64) -> Int { (centimeters * F64(cm)).to_int_clamped() }
