@@ -3,9 +3,7 @@ import browser
 import ./game
 import ./paint/boat { BoatSprite }
 import ./paint/camera { Camera, Screen }
-import ./paint/masonry { paint_wall_shadows, paint_walls }
-import ./paint/pen { fill, trace_rects }
-import ./rules/architect { wall_thickness }
+import ./paint/basement_scene { paint_basement }
 
 pub view Stage() {
   <canvas
@@ -24,15 +22,8 @@ fn animate(canvas: HTMLCanvasElement) {
     place = game.shown_place()
     camera = Camera.on(place.position, 800.0, screen)
     camera.aim(pen, screen)
-    trace_rects(pen, [camera.view(screen)])
-    fill(pen, "#2b2127")
-    trace_rects(pen, game.basement.plan.walls.rooms)
-    fill(pen, "#77736f")
-    masonry = game.basement.plan.walls.masonry(wall_thickness)
-    paint_wall_shadows(pen, masonry)
     sprite.update(game.haul.hull)
-    sprite.paint(pen, place)
-    paint_walls(pen, masonry)
+    paint_basement(pen, game.basement, camera.view(screen), () => sprite.paint(pen, place))
   }
 }
 

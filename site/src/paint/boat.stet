@@ -6,7 +6,7 @@ import ../rules/design { Bay, Cell, Compartment, cell_size, half_beam, half_leng
 import ../rules/hull { Hull }
 import ../rules/outline { outline }
 import ../rules/vector { Placement, Vector }
-import ./pen { Pen, at, box, disc, fill, line, noise, ring, stroke, trace_through }
+import ./pen { Pen, at, box, disc, fill, line, noise, ring, stroke, trace_through, write }
 
 const pixels_a_cm = 3.0
 const reach_x = F64(half_length) + 4.0
@@ -105,10 +105,7 @@ fn paint_frames(pen: Pen) {
 
   at(pen, Placement { position: Vector { x: -138.0 }, angle: pi / 2.0 }, () => {
     box(pen, "#1f4a5c", -29.0, -8.0, 58.0, 16.0, radius: 3.0)
-    pen.font = "italic bold 11px Georgia, serif"
-    pen.text_align = :center
-    pen.fill_style = "#fbf1dc"
-    pen.fill_text("Patience", 0, 4, 52)
+    write(pen, "Patience", "#fbf1dc", "italic bold 11px Georgia, serif", 0.0, 0.5)
   })
 }
 

@@ -1,7 +1,7 @@
 // Shorthand for the shapes that all the pictures are made of. Lengths are in centimeters.
 import browser
 import math { tau }
-import ../rules/geometry { Rect }
+import ../rules/geometry { Rect, cm }
 import ../rules/vector { Placement, Vector, in_cm }
 
 pub type Pen = CanvasRenderingContext2D
@@ -70,6 +70,33 @@ pub fn at(pen: Pen, place: Placement, paint: fn()) {
   pen.rotate(place.angle)
   paint()
   pen.restore()
+}
+
+// Paints inside a rectangle, with the origin at its top left corner, given its width and height.
+pub fn within(pen: Pen, area: Rect, paint: fn(F64, F64)) {
+  pen.save()
+  trace_rects(pen, [area])
+  pen.clip()
+  pen.translate(in_cm(area.left), in_cm(area.top))
+  paint(in_cm(area.width()), in_cm(area.height()))
+  pen.restore()
+}
+
+// Visits each square of a grid that covers an area, given its column and row.
+pub fn each_square(area: Rect, size: Int, visit: fn(Int, Int)) {
+  for column in area.left.floor_div(size * cm)..=area.right.floor_div(size * cm) {
+    for row in area.top.floor_div(size * cm)..=area.bottom.floor_div(size * cm) {
+      visit(column, row)
+    }
+  }
+}
+
+pub fn write(pen: Pen, text: Str, color: Str, font: Str, x: F64, y: F64) {
+  pen.font = font
+  pen.text_align = :center
+  pen.text_baseline = :middle
+  pen.fill_style = color
+  pen.fill_text(text, x, y)
 }
 
 // A number from 0 to 1 that looks random, but is the same in every frame.

@@ -113,9 +113,12 @@ fn closets_in(room: Rect, track: [Point], spare: Int, edit rng: Rng) -> List<Rec
 fn closet_at(corner: Point, middle: Point, track: [Point], spare: Int) -> Rect {
   inward_x = if corner.x < middle.x { 1 } else { -1 }
   inward_y = if corner.y < middle.y { 1 } else { -1 }
+
+  // The track follows the middles of the cells, which are half a cell inside the boat's edge.
+  distance = spare + design.cell_size * cm / 2
   var size = largest_closet
   for spot in track {
-    size = min(size, max((spot.x - corner.x) * inward_x, (spot.y - corner.y) * inward_y) - spare)
+    size = min(size, max((spot.x - corner.x) * inward_x, (spot.y - corner.y) * inward_y) - distance)
   }
 
   Rect.between(corner, Point { x: corner.x + size * inward_x, y: corner.y + size * inward_y })
