@@ -1,9 +1,8 @@
 // The canvas, which paints the game's state in each frame.
 import browser
 import ./game
-import ./paint/boat { BoatSprite }
 import ./paint/camera { Camera, Screen }
-import ./paint/basement_scene { paint_basement }
+import ./paint/basement_scene { BasementScene }
 
 pub view Stage() {
   <canvas
@@ -15,15 +14,18 @@ pub view Stage() {
 
 fn animate(canvas: HTMLCanvasElement) {
   pen = canvas.get_context("2d") else return
-  var sprite = BoatSprite()
+  var scene = BasementScene(game.basement, game.haul)
+  var last_frame = await Window.next_frame()
   loop {
-    _ = await Window.next_frame()
+    now = await Window.next_frame()
+    seconds = min(now - last_frame, 100.0) / 1000.0
+    last_frame = now
     screen = fit(canvas)
-    place = game.shown_place()
-    camera = Camera.on(place.position, 800.0, screen)
+    boat = game.shown_place()
+    camera = Camera.on(boat.position, 900.0, screen)
     camera.aim(pen, screen)
-    sprite.update(game.haul.hull)
-    paint_basement(pen, game.basement, camera.view(screen), () => sprite.paint(pen, place))
+    scene.advance(game.basement, game.haul, boat, seconds)
+    scene.paint(pen, camera.view(screen), game.basement, game.haul, boat)
   }
 }
 

@@ -3,19 +3,60 @@ import browser
 import ../rules/architect { wall_thickness }
 import ../rules/basement { Basement }
 import ../rules/geometry { Rect }
+import ../rules/haul { Haul }
+import ../rules/route { Pivot }
+import ../rules/vector { Placement }
+import ./boat { BoatSprite }
+import ./chalk { paint_rings, paint_route, paint_sight_line, paint_swing_arrow }
 import ./closets { paint_closets }
+import ./crew { Crew }
 import ./floors { paint_floors }
 import ./ground { paint_earth }
 import ./masonry { paint_wall_shadows, paint_walls }
 import ./pen { Pen }
 
-// `paint_on_floor` paints whatever is above the floor and below the tops of the walls.
-pub fn paint_basement(pen: Pen, basement: Basement, view: Rect, paint_on_floor: fn()) {
-  masonry = basement.plan.walls.masonry(wall_thickness).filter(piece => piece.overlaps(view))
+// What's only for show, and lasts for one attempt.
+pub type BasementScene { masonry: List<Rect>, pivots: List<Pivot>, sprite: BoatSprite, crew: Crew }
+
+pub fn BasementScene.new(basement: Basement, haul: Haul) -> BasementScene {
+  BasementScene {
+    masonry: basement.plan.walls.masonry(wall_thickness),
+    pivots: basement.plan.route.pivots(),
+    sprite: BoatSprite(),
+    crew: Crew(haul),
+  }
+}
+
+pub fn BasementScene.advance(
+  edit self,
+  basement: Basement,
+  haul: Haul,
+  boat: Placement,
+  seconds: F64,
+) {
+  @sprite.update(haul.hull)
+  @crew.follow(haul, boat, basement.plan.walls, seconds)
+}
+
+pub fn BasementScene.paint(
+  self,
+  pen: Pen,
+  view: Rect,
+  basement: Basement,
+  haul: Haul,
+  boat: Placement,
+) {
+  guide = basement.plan.route.guide
   paint_earth(pen, view)
   paint_floors(pen, basement.rooms, view)
-  paint_wall_shadows(pen, masonry)
-  paint_on_floor()
-  paint_walls(pen, masonry)
+  paint_route(pen, guide, @pivots, boat.position)
+  paint_wall_shadows(pen, @masonry)
+  if not haul.is_out { paint_sight_line(pen, boat) }
+  @crew.paint(pen, boat, F64(haul.ticks) * 0.2)
+  @sprite.paint(pen, boat)
+  paint_walls(pen, @masonry)
   paint_closets(pen, basement, view)
+  paint_rings(pen, @pivots)
+  if haul.is_out { return }
+  paint_swing_arrow(pen, boat, haul.carry.next_side(guide), haul.carry.swing is not none)
 }

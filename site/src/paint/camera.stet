@@ -1,6 +1,6 @@
 // Which part of the world is on the screen.
 import browser
-import ../rules/geometry { Point, Rect, cm }
+import ../rules/geometry { Rect }
 import ../rules/vector { Vector }
 import ./pen { Pen }
 
@@ -26,13 +26,11 @@ pub fn Camera.aim(self, pen: Pen, screen: Screen) {
   pen.translate(screen.width / 2.0, screen.height / 2.0)
   pen.scale(@zoom, @zoom)
   pen.translate(-@center.x, -@center.y)
+  pen.line_cap = :round
+  pen.line_join = :round
 }
 
 // What's in view, with a margin for things that overlap its edge.
 pub fn Camera.view(self, screen: Screen) -> Rect {
-  middle = Point { x: in_units(@center.x), y: in_units(@center.y) }
-  Rect.around(middle, in_units(screen.width / 2.0 / @zoom), in_units(screen.height / 2.0 / @zoom))
-    .grown(80 * cm)
+  @center.surroundings(screen.width / 2.0 / @zoom + 80.0, screen.height / 2.0 / @zoom + 80.0)
 }
-
-fn in_units(centimeters: F64) -> Int { (centimeters * F64(cm)).to_int_clamped() }

@@ -10,7 +10,6 @@ import ./pen { Pen, at, box, disc, line, noise, oval, ring, within, write }
 pub fn paint_floors(pen: Pen, rooms: [Room], view: Rect) {
   for room in rooms.sorted_by(room => room.kind != :hall) {
     if not room.area.overlaps(view) { continue }
-    if room.kind == :garden { paint_lawn(pen, room.area) }
     within(pen, room.area, (width, height) => paint_floor(pen, room.kind, Vector {
       x: width,
       y: height,
@@ -31,7 +30,7 @@ fn paint_floor(pen: Pen, kind: RoomKind, size: Vector) {
     :den => paint_carpeted(pen, size, "#3f6b5a", "#4f7f68")
     :library => paint_carpeted(pen, size, "#3c4c78", "#4b5d8c")
     :playroom => paint_carpeted(pen, size, "#7a5590", "#8c67a0")
-    :garden => paint_garden_path(pen, size)
+    :garden => paint_garden(pen, size)
   }
 }
 
@@ -67,7 +66,8 @@ fn paint_carpeted(pen: Pen, size: Vector, rug: Str, pattern: Str) {
   for band in 1..=4 { ring(pen, pattern, 9.0, x, y, radius * F64(band) / 4.4) }
 }
 
-fn paint_garden_path(pen: Pen, size: Vector) {
+fn paint_garden(pen: Pen, size: Vector) {
+  paint_lawn(pen, (size / 2.0).surroundings(size.x / 2.0, size.y / 2.0))
   for stone in 0..9 {
     (x, y) = (45.0 + 90.0 * F64(stone), size.y / 2.0 + 24.0 * noise(stone) - 12.0)
     oval(pen, "#b9b49f", x, y, 32.0, 42.0, angle: noise(stone, 2) - 0.5)

@@ -30,3 +30,20 @@ pub fn Route.sweep(self, from: Int, to: Int) -> Rect {
   for tick in from..=to { swept = swept.joined(@pose_at(tick).extent()) }
   swept
 }
+
+// One press of the button, and where the boat was before and after it.
+pub data Pivot { from: Pose, to: Pose }
+
+pub fn Route.pivots(self) -> List<Pivot> {
+  var pivots = List<Pivot>()
+  for tick, button in @buttons {
+    if button == :up { continue }
+    if @carries[tick].swing is none {
+      pivots.push(Pivot { from: @pose_at(tick), to: @pose_at(tick) })
+    }
+
+    pivots[pivots.size - 1].to = @pose_at(tick + 1)
+  }
+
+  pivots
+}

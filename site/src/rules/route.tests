@@ -10,3 +10,14 @@ test "a route has a pose for each tick, and sweeps the floor between them" {
   expect route.sweep(0, 100) == rect_in_cm(-160, -56, 360, 56)
   expect route.sweep(226, 226) == rect_in_cm(144, -160, 256, 160)
 }
+
+test "each press is one pivot" {
+  (push, pivot) = (List.filled(50, Button.up), List.filled(66, Button.down))
+  route = Route.record(at_origin, Guide { points: [] }, push + pivot + push + pivot)
+  first = at_origin.moved(100 * cm)
+  second = first.turned(45 * degree).moved(100 * cm)
+  expect route.pivots() == [
+    Pivot { from: first, to: first.turned(45 * degree) },
+    Pivot { from: second, to: second.turned(45 * degree) },
+  ]
+}

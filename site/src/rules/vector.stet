@@ -1,6 +1,6 @@
 // Smooth positions, in centimeters, for the pond and for drawing.
 import math { pi, tau }
-import ./geometry { Point, cm }
+import ./geometry { Point, Rect, cm }
 import ./pose { Pose }
 
 pub data Vector { x: F64 = 0.0, y: F64 = 0.0 }
@@ -12,7 +12,13 @@ pub fn Vector.along(angle: F64) -> Vector { Vector { x: angle.cos(), y: angle.si
 pub fn Vector.length(self) -> F64 { (@x * @x + @y * @y).sqrt() }
 pub fn Vector.angle(self) -> F64 { @y.atan2(@x) }
 
+// The rectangle of floor that reaches this far from here.
+pub fn Vector.surroundings(self, reach_x: F64, reach_y: F64) -> Rect {
+  Rect.around(Point { x: from_cm(@x), y: from_cm(@y) }, from_cm(reach_x), from_cm(reach_y))
+}
+
 pub fn in_cm(length: Int) -> F64 { F64(length) / F64(cm) }
+fn from_cm(length: F64) -> Int { (length * F64(cm)).to_int_clamped() }
 
 // The shorter way round from one angle to another, which is positive if it's clockwise.
 pub fn turn_between(from: F64, to: F64) -> F64 { (to - from + pi).floor_mod(tau) - pi }
