@@ -26,6 +26,7 @@ fn animate(canvas: HTMLCanvasElement) {
     camera.aim(pen, screen)
     scene.advance(game.basement, game.haul, boat, seconds)
     scene.paint(pen, camera.view(screen), game.basement, game.haul, boat)
+    scene.paint_speech(pen, camera.zoom)
   }
 }
 

@@ -8,15 +8,24 @@ import ../rules/route { Pivot }
 import ../rules/vector { Placement }
 import ./boat { BoatSprite }
 import ./chalk { paint_rings, paint_route, paint_sight_line, paint_swing_arrow }
+import ./chips { Chips }
 import ./closets { paint_closets }
 import ./crew { Crew }
 import ./floors { paint_floors }
 import ./ground { paint_earth }
+import ./heckler { Heckler }
 import ./masonry { paint_wall_shadows, paint_walls }
 import ./pen { Pen }
 
 // What's only for show, and lasts for one attempt.
-pub type BasementScene { masonry: List<Rect>, pivots: List<Pivot>, sprite: BoatSprite, crew: Crew }
+pub type BasementScene {
+  masonry: List<Rect>,
+  pivots: List<Pivot>,
+  sprite: BoatSprite,
+  crew: Crew,
+  chips: Chips = Chips(),
+  heckler: Heckler = Heckler(),
+}
 
 pub fn BasementScene.new(basement: Basement, haul: Haul) -> BasementScene {
   BasementScene {
@@ -36,6 +45,9 @@ pub fn BasementScene.advance(
 ) {
   @sprite.update(haul.hull)
   @crew.follow(haul, boat, basement.plan.walls, seconds)
+  @chips.scatter(haul.hull.lost[@chips.count()..], boat)
+  @chips.advance(seconds)
+  @heckler.watch(haul, seconds)
 }
 
 pub fn BasementScene.paint(
@@ -50,13 +62,19 @@ pub fn BasementScene.paint(
   paint_earth(pen, view)
   paint_floors(pen, basement.rooms, view)
   paint_route(pen, guide, @pivots, boat.position)
+  @chips.paint_landed(pen)
   paint_wall_shadows(pen, @masonry)
   if not haul.is_out { paint_sight_line(pen, boat) }
   @crew.paint(pen, boat, F64(haul.ticks) * 0.2)
   @sprite.paint(pen, boat)
   paint_walls(pen, @masonry)
   paint_closets(pen, basement, view)
+  @chips.paint_flying(pen)
   paint_rings(pen, @pivots)
   if haul.is_out { return }
   paint_swing_arrow(pen, boat, haul.carry.next_side(guide), haul.carry.swing is not none)
+}
+
+pub fn BasementScene.paint_speech(self, pen: Pen, zoom: F64) {
+  @heckler.paint(pen, @crew.builder.position, zoom)
 }

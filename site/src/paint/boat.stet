@@ -127,7 +127,7 @@ fn tint(pen: Pen, compartment: Compartment) {
   trace_through(pen, inside_outline)
   pen.clip()
   top = if compartment.side == :port { -reach_y } else { 0.0 }
-  box(pen, "rgb(30 90 130 / 0.45)", F64(compartment.bay.ends_at) - 64.0, top, 64.0, reach_y)
+  box(pen, "rgb(30 120 215 / 0.62)", F64(compartment.bay.ends_at) - 64.0, top, 64.0, reach_y)
   pen.restore()
 }
 
