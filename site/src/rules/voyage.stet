@@ -1,0 +1,104 @@
+// The maiden voyage. While the button is down the builder steers, and while it's up he bails.
+import ./carry { Button, ticks_a_second }
+import ./design { Side }
+import ./hull { Hull, Leak }
+import ./pond { kept_off_bank, mark_radius, marks, slipway }
+import ./vector { Placement, Vector, turn_between }
+
+// Water is counted in drops, and its rates are for one tick.
+const drops_a_leak = 23
+const drops_bailed = 33
+const drops_a_cell_floats = 60
+
+// Speeds are for one second. Turning is in thousandths of a radian, clockwise.
+const top_speed = 250.0
+const rudder_turn = 1400
+const most_veer = 600
+
+pub type Outcome = afloat | home | sunk
+
+pub type Voyage {
+  pub readonly hull: Hull,
+  pub readonly leaks: List<Leak>,
+  pub readonly veer: Int,
+  pub readonly place: Placement = slipway,
+  pub readonly helm: Side? = none,
+  pub readonly water: Int = 0,
+  pub readonly marks_reached: Size = 0,
+  pub readonly ticks: Int = 0,
+  pub readonly outcome: Outcome = :afloat,
+}
+  // The boat on the pond is the one that came out of the basement, with the same leaks.
+  claim every method { @hull == old @hull }
+  claim @leaks == @hull.leaks() and @veer == veer_of(@hull)
+  // A boat with no leaks stays dry, and can't sink.
+  claim if @leaks.is_empty() { @water == 0 and @outcome != :sunk }
+
+pub fn Voyage.launch(take hull: Hull) -> Voyage {
+  claim result.hull == hull
+
+  Voyage { leaks: hull.leaks(), veer: veer_of(hull), hull }
+}
+
+// A rough side drags, so the boat turns toward whichever has lost more. The rudder is stronger.
+pub fn veer_of(hull: Hull) -> Int {
+  claim (result > 0) == (hull.lost_from(:starboard) > hull.lost_from(:port))
+  claim (result < 0) == (hull.lost_from(:port) > hull.lost_from(:starboard))
+  claim result.abs() < rudder_turn
+
+  (5 * (Int(hull.lost_from(:starboard)) - hull.lost_from(:port))).clamp(-most_veer, most_veer)
+}
+
+pub fn Voyage.step(edit self, button: Button) {
+  // Each leak lets in the same amount, however large its hole is.
+  claim if old @outcome == :afloat {
+    @water == max(
+      old @water + drops_a_leak * @hull.leaks().size - if button == :up { drops_bailed } else { 0 },
+      0,
+    )
+  }
+
+  if @outcome != :afloat { return }
+  @helm = if button == :down { @next_side() } else { none }
+  @place = @next_place()
+  @water =
+    max(@water + drops_a_leak * @leaks.size - if button == :up { drops_bailed } else { 0 }, 0)
+  @ticks += 1
+  if (marks[@marks_reached] - @place.position).length() <= mark_radius { @marks_reached += 1 }
+  if @marks_reached == marks.size {
+    @outcome = :home
+  } else if @water > @capacity() {
+    @outcome = :sunk
+  }
+}
+
+// As in the basement, a press keeps to the side that it began with.
+pub fn Voyage.next_side(self) -> Side {
+  if @helm is some(side) { return side }
+  bearing = (@next_mark() - @place.position).angle()
+  if turn_between(@place.angle, bearing) < 0.0 { :port } else { :starboard }
+}
+
+pub fn Voyage.next_mark(self) -> Vector { marks[min(@marks_reached, marks.size - 1)] }
+
+// How near the boat is to sinking.
+pub fn Voyage.percent_full(self) -> Int { min(@water * 100 / max(@capacity(), 1), 100) }
+
+pub fn Voyage.seconds(self) -> F64 { F64(@ticks) / F64(ticks_a_second) }
+
+fn Voyage.capacity(self) -> Int { drops_a_cell_floats * @hull.kept.size }
+
+fn Voyage.next_place(self) -> Placement {
+  rudder = match @helm {
+    some(:port) => -rudder_turn
+    some(:starboard) => rudder_turn
+    none => 0
+  }
+
+  // A hull that's equally ragged on both sides doesn't veer, but it does wander.
+  wander = F64(min(2 * @hull.lost.size, 400)) * (1.7 * @seconds()).cos()
+  angle = @place.angle + (F64(rudder + @veer) + wander) / 1000.0 / F64(ticks_a_second)
+  speed = top_speed * min(@seconds(), 1.0) * (1.0 - 0.004 * F64(@percent_full()))
+  travel = Vector.along(angle) * (speed / F64(ticks_a_second))
+  Placement { position: kept_off_bank(@place.position + travel), angle }
+}

@@ -1,0 +1,83 @@
+import ./samples { hull_without, rect_in_cm }
+
+// A hole in each of the first few compartments, on alternate sides.
+fn hull_with_leaks(count: Int) -> Hull {
+  hull_without(List.filled_by(count, i => {
+    (ahead, across) = (-128 + 64 * (i / 2), if i % 2 == 0 { 4 } else { -12 })
+    rect_in_cm(ahead, across, ahead + 8, across + 8)
+  }))
+}
+
+fn held(hull: Hull, button: Button, ticks: Int) -> Voyage {
+  var voyage = Voyage.launch(hull)
+  for _ in 0..ticks { voyage.step(button) }
+  voyage
+}
+
+// Steers when the mark is well off the bow, and bails the rest of the time.
+fn sailed_well(hull: Hull) -> Voyage {
+  var voyage = Voyage.launch(hull)
+  while voyage.outcome == :afloat and voyage.ticks < 6000 {
+    off = turn_between(voyage.place.angle, (voyage.next_mark() - voyage.place.position).angle())
+    is_turning = if voyage.helm == :port {
+      off < 0.0
+    } else {
+      voyage.helm == :starboard and off > 0.0
+    }
+
+    voyage.step(if is_turning or (voyage.helm is none and off.abs() > 0.2) { :down } else { :up })
+  }
+
+  voyage
+}
+
+test "an unscratched boat sails dead straight, and stays dry" {
+  voyage = held(Hull(), :up, 300)
+  expect voyage.place.angle == slipway.angle and voyage.water == 0
+}
+
+test "a boat veers toward its scraped side" {
+  expect held(hull_without([rect_in_cm(-160, 48, 160, 90)]), :up, 111).place.angle
+    > slipway.angle + 0.3
+  expect held(hull_without([rect_in_cm(-160, -90, 160, -48)]), :up, 111).place.angle
+    < slipway.angle - 0.3
+}
+
+test "a boat that's scraped evenly wanders" {
+  hull = hull_without([rect_in_cm(-160, 48, 160, 90), rect_in_cm(-160, -90, 160, -48)])
+  expect veer_of(hull) == 0 and held(hull, :up, 55).place.angle > slipway.angle + 0.05
+}
+
+test "bailing keeps up with one leak but not with two, and steering stops the bailing" {
+  expect held(hull_with_leaks(1), :up, 100).water == 0
+  expect held(hull_with_leaks(2), :up, 100).water == 1300
+  expect held(hull_with_leaks(1), :down, 100).water == 2300
+}
+
+test "a good sailor gets home with three leaks, but not with five" {
+  for count in 0..=3 { expect sailed_well(hull_with_leaks(count)).outcome == :home }
+  for count in 5..=10 { expect sailed_well(hull_with_leaks(count)).outcome == :sunk }
+}
+
+test "a boat that has lost all the planking of one side can still be sailed home" {
+  side = each(Side.port, Side.starboard)
+  planking = design.cells.filter(cell => cell.side() == side and cell.compartment is none)
+  hull =
+    hull_without(planking.map(cell => rect_in_cm(cell.ahead, cell.across, cell.ahead, cell.across)))
+  expect veer_of(hull).abs() == most_veer and hull.leaks().is_empty()
+  expect sailed_well(hull).outcome == :home
+}
+
+test "half a boat holds half as much water" {
+  half = held(hull_without([rect_in_cm(-200, 0, 200, 90)]), :down, 2000)
+  expect half.leaks.size == 5 and half.outcome == :sunk and half.percent_full() == 100
+  expect half.ticks == 30 * Hull().kept.size / 115 + 1
+}
+
+test "the boat stays on the pond, and a voyage that's over stays over" {
+  expect (held(Hull(), :up, 3000).place.position.x) < pond.radius_x - 200.0
+  home = sailed_well(Hull())
+  var later = copy home
+  later.step(:down)
+  expect later == home and home.marks_reached == 4
+}
