@@ -2,5 +2,164 @@
 
 @palette { color: #b8372b; gray: warm }
 
-main { position: fixed; inset: 0 }
-canvas { position: absolute; inset: 0; z-index: -1; width: 100%; height: 100% }
+:root {
+  --font-heading: "Iowan Old Style", "Palatino Linotype", Palatino, Georgia, serif;
+  --radius: 12px;
+  --paper: #fbf1dc;
+  --ink: #2a1f24;
+  --faded-ink: #6a5750;
+  --blueprint: #1f4a7c;
+  --yellow: #ffd95e;
+  --edge: clamp(8px, 1.6vmin, 16px);
+  background: var(--ink);
+  overflow: hidden;
+}
+
+main { position: fixed; inset: 0; color: var(--ink) }
+
+canvas {
+  position: absolute;
+  inset: 0;
+  width: 100%;
+  height: 100%;
+  cursor: pointer;
+  touch-action: none;
+  user-select: none;
+  -webkit-user-select: none;
+  -webkit-tap-highlight-color: transparent;
+}
+
+dialog { background: var(--paper); color: var(--ink) }
+dialog h2 { font-size: 1.7rem }
+
+/* Figures */
+
+.figures { display: flex; gap: 4px 20px; margin: 0 }
+.figures > div { display: block }
+.figures dt { color: inherit; font-size: 0.72rem; letter-spacing: 0.08em; text-transform: uppercase; opacity: 0.8 }
+.figures dd { margin: 0; font-size: 1.35rem; font-weight: 700; font-variant-numeric: tabular-nums; line-height: 1.2 }
+
+/* What's over the canvas during play. Presses go through it to the canvas. */
+
+.panel, .prompt { position: absolute; pointer-events: none; user-select: none; -webkit-user-select: none }
+
+.panel {
+  padding: 10px 14px;
+  border-radius: 14px;
+  background: rgb(22 16 20 / 0.82);
+  color: var(--paper);
+}
+
+.gauges { top: var(--edge); left: var(--edge); display: grid; gap: 6px; width: 200px }
+.map { bottom: var(--edge); left: var(--edge); width: 200px }
+.map svg { max-height: 100px }
+.map p { margin: 4px 0 0; font-size: 0.85rem; text-align: center }
+
+.prompt {
+  bottom: calc(var(--edge) + 6px);
+  left: 50%;
+  display: grid;
+  width: 210px;
+  margin: 0;
+  padding: 10px 0;
+  border-radius: 40px;
+  background: var(--paper);
+  box-shadow: 0 6px 0 #8d7658, 0 10px 18px rgb(0 0 0 / 0.4);
+  line-height: 1.25;
+  text-align: center;
+  translate: -50% 0;
+}
+
+.prompt strong { font: 700 1.3rem var(--font-heading) }
+.prompt span { font-size: 0.85rem }
+.prompt.held { background: var(--yellow); box-shadow: 0 1px 0 #8d7658; translate: -50% 5px }
+
+.tools { position: absolute; top: var(--edge); right: var(--edge); display: flex; gap: 6px }
+
+.tools button {
+  width: 44px;
+  height: 44px;
+  padding: 0;
+  border: 0;
+  border-radius: 50%;
+  background: rgb(22 16 20 / 0.82);
+  color: var(--paper);
+}
+
+.tools button:hover { color: var(--yellow) }
+
+/* Cards. `Camera.beside_card` keeps the boat clear of them. */
+
+.sheet {
+  position: absolute;
+  display: grid;
+  gap: 16px;
+  padding: 26px 28px 0;
+  overflow-y: auto;
+  border-radius: 18px;
+  background: var(--paper);
+  box-shadow: 0 16px 50px rgb(0 0 0 / 0.5);
+}
+
+.sheet h1 { margin: 0; font-size: 2.7rem; line-height: 1 }
+.sheet h1 span { display: block }
+.sheet h1 small { color: #b8372b; font-size: 0.6em; font-style: italic; font-weight: 400 }
+.sheet h2 { margin: 0; font-size: 2rem; line-height: 1.1 }
+.sheet header p { margin: 8px 0 0; color: var(--faded-ink); font: italic 1.08rem var(--font-heading) }
+
+.sheet footer {
+  position: sticky;
+  bottom: 0;
+  display: flex;
+  flex-wrap: wrap;
+  gap: 8px;
+  padding: 6px 0 24px;
+  background: var(--paper);
+}
+
+.sheet footer button { flex: 1; min-height: 42px; white-space: nowrap }
+.sheet footer .primary { flex-basis: 100%; min-height: 50px; font-size: 1.1rem }
+
+.blueprint { margin: 0; padding: 12px 14px; border-radius: 10px; background: var(--blueprint); color: #dcebff }
+.blueprint svg { height: 130px }
+.blueprint figcaption { display: flex; justify-content: space-between; gap: 12px; margin-top: 6px; color: inherit; font-size: 0.9rem }
+
+.how-to { display: grid; gap: 9px; margin: 0; padding: 0; font-size: 0.95rem; line-height: 1.35; list-style: none }
+.how-to li { display: grid; grid-template-columns: 22px 1fr; gap: 10px; margin: 0 }
+.how-to svg { width: 20px; height: 20px; color: #b8372b }
+
+@media (orientation: landscape) {
+  .sheet {
+    top: 50%;
+    left: clamp(8px, 2.5vw, 32px);
+    width: min(430px, 54vw);
+    max-height: calc(100% - 2 * var(--edge));
+    translate: 0 -50%;
+  }
+}
+
+@media (orientation: portrait) {
+  .sheet {
+    inset: auto var(--edge) var(--edge);
+    max-width: 520px;
+    max-height: min(560px, 68%);
+    margin-inline: auto;
+  }
+}
+
+@media (max-width: 700px), (max-height: 620px) {
+  .sheet { gap: 10px; padding: 16px 16px 0 }
+  .sheet h1, .sheet h2 { font-size: 1.6rem }
+  .sheet h1 span { display: inline }
+  .sheet header p { margin-top: 4px; font-size: 0.95rem }
+  .sheet footer { padding-bottom: 14px }
+  .blueprint { padding: 8px 12px }
+  .blueprint svg { height: 70px }
+  .how-to { gap: 5px; font-size: 0.87rem }
+  .panel { width: 150px; padding: 8px 10px }
+  .figures { column-gap: 14px }
+  .figures dd { font-size: 1.1rem }
+  .map svg { max-height: 56px }
+  .prompt { right: var(--edge); left: auto; width: min(200px, 100% - 180px); translate: 0 0 }
+  .prompt.held { translate: 0 5px }
+}

@@ -1,22 +1,87 @@
 // The page: a canvas that fills the window, with the controls over it.
+import icons { Icon }
+import widgets/dialog { Dialog }
+import widgets/shortcuts { Command }
+import widgets/tooltips { Tooltips }
 import ./button
 import ./game
 import ./stage { Stage }
+import ./views/cards { Briefing }
+import ./views/hud { Hud }
+
+type Shortcut = pause | restart
+
+live commands: List<Command<Shortcut>> = if game.is_moving {
+  [
+    Command { id: :pause, label: "Pause", keys: "p" },
+    Command { id: :restart, label: "Start again", keys: "r" },
+  ]
+} else {
+  []
+}
+
+var listener = shortcuts.Listener()
+
+fn press_key(event: KeyEvent) {
+  if event.key == " " and (game.is_running or event.repeat) {
+    // A key that's still held when a card appears mustn't press the card's button.
+    event.prevent_default()
+    if not event.repeat { button.press(:space) }
+  } else if event.key == "Escape" and game.is_running {
+    event.prevent_default()
+    game.pause()
+  } else if @listener.press(event, @commands) is some(shortcut) {
+    match shortcut {
+      :pause => game.pause()
+      :restart => game.start_hauling()
+    }
+  }
+}
+
+fn release_key(event: KeyEvent) {
+  if event.key != " " { return }
+  if button.is_held { event.prevent_default() }
+  button.release(:space)
+}
 
 view Page() {
-  <main
-    on.keydown={
-      if event.key == " " and game.is_running {
-        event.prevent_default()
-        button.press(:key(event.code))
-      }
-    }
-    on.keyup={button.release(:key(event.code))}
-  >
+  <main class="light" on.keydown={press_key(event)} on.keyup={release_key(event)}>
     <Stage/>
-    if game.phase == :briefing {
-      <button class="primary" autofocus on.click={game.start_hauling()}>"Start pushing"</button>
+    match game.phase {
+      :briefing => <Briefing/>
+      :hauling => <Hud/>
     }
-    <p>"{game.haul.hull.thousandths_left()}"</p>
+    <Toolbar/>
+    if game.is_paused { <Paused/> }
+    <Tooltips/>
   </main>
+}
+
+view Toolbar() {
+  <div class="tools">
+    if game.is_moving {
+      <button
+        aria-label="Start again"
+        data-tip="Start again"
+        data-tip-keys="R"
+        on.click={game.start_hauling()}
+      >
+        <Icon name={icons.rotate_ccw}/>
+      </button>
+      <button aria-label="Pause" data-tip="Pause" data-tip-keys="P" on.click={game.pause()}>
+        <Icon name={icons.pause}/>
+      </button>
+    }
+  </div>
+}
+
+view Paused() {
+  <Dialog aria-label="Paused" on.close={game.resume()}>
+    <h2>"Tea break"</h2>
+    <p>"Everyone has put the boat down. It isn’t getting any smaller."</p>
+    <footer>
+      <button on.click={game.give_up()}>"Back to the workshop"</button>
+      <button class="primary" autofocus on.click={game.resume()}>"Carry on"</button>
+    </footer>
+  </Dialog>
 }

@@ -1,13 +1,110 @@
-import test_tabs { css, open_tab, wait }
+import test_tabs { css, wait }
+import ./player { boat_on_plan, doing, figures, hold_space, open_game, picture, start_pushing }
 
 with test_tabs
 
-test "a boat that nobody pivots is shaved by the first wall" {
-  tab = open_tab("/")
-  tab.set_frame_rate(10)
+test "nothing moves until the start, which Space can give without pivoting" {
+  tab = open_game()
+  wait(1s)
+  expect boat_on_plan(tab) == (0, 0, 0)
+  tab.press("space")
+  wait(2s)
+  (x, y, angle) = boat_on_plan(tab)
+  expect 216 <= x <= 240 and y == 0 and angle == 0
+  expect doing(tab) == "Pushing" and figures(tab) == ["100%", "0"]
+}
+
+test "the boat pivots on the spot while Space is down, and goes on when it's up" {
+  tab = start_pushing()
+  wait(500ms)
+  (x, _, _) = boat_on_plan(tab)
+  tab.key_down("space")
+  wait(1100ms)
+  expect doing(tab) == "Pivoting" and boat_on_plan(tab) == (x, 0, 45)
+  tab.key_up("space")
+  wait(500ms)
+  expect doing(tab) == "Pushing" and boat_on_plan(tab) == (x + 42, 42, 45)
+}
+
+test "a tap that's over between two frames still counts" {
+  tab = start_pushing()
+  for _ in 0..4 {
+    wait(200ms)
+    tab.press("space")
+  }
+
+  // Each tap spends one tick on pivoting, in which the boat would have gone 2 cm.
+  wait(2s)
+  expect boat_on_plan(tab).0 == 336 - 4 * 2
+}
+
+test "the button stays down until the mouse and the key have both let go" {
+  tab = start_pushing()
+  tab.point_at(picture, 600.0, 300.0)
+  tab.pointer_down()
+  hold_space(tab, 300ms)
+  wait(300ms)
+  expect doing(tab) == "Pivoting"
+  tab.hover("Pause")
+  tab.pointer_up()
+  wait(200ms)
+  expect doing(tab) == "Pushing"
+}
+
+test "a touch that's interrupted lets go" {
+  tab = start_pushing()
+  tab.finger_down(picture, 600.0, 300.0)
+  wait(200ms)
+  expect doing(tab) == "Pivoting"
+  tab.cancel_touch()
+  wait(200ms)
+  expect doing(tab) == "Pushing"
+}
+
+test "a boat that nobody pivots loses its front half, and has six leaks" {
+  tab = start_pushing()
+  wait(11s)
+  expect doing(tab) == "Stuck" and tab.texts(css(".map p")) == ["Laundry"]
+
+  // What's left is the 1,162 cells of 1,802 that are up to 18 cm ahead of the mast.
+  expect figures(tab) == ["64.4%", "6"]
+  expect tab.count(css(".damage .leak")) == 6
+}
+
+test "a pause stops the boat, and forgets a key that was let go meanwhile" {
+  tab = start_pushing()
+  tab.key_down("space")
+  wait(500ms)
+  tab.press(each("p", "escape"))
+  paused_at = boat_on_plan(tab)
+  tab.key_up("space")
+  wait(1s)
+  expect tab.is_visible("Tea break") and boat_on_plan(tab) == paused_at
+  tab.click("Carry on")
+  wait(500ms)
+  expect doing(tab) == "Pushing" and boat_on_plan(tab).0 > paused_at.0
+}
+
+test "leaving the tab pauses the game, but not the briefing" {
+  tab = open_game()
+  tab.hide()
+  tab.show()
   tab.click("Start pushing")
-  wait(5s)
-  expect tab.texts(css("p")) == ["1000"]
-  wait(3s)
-  expect tab.texts(css("p")) != ["1000"]
+  expect not tab.is_visible("Tea break")
+  tab.hide()
+  tab.show()
+  expect tab.is_visible("Tea break")
+  tab.click("Back to the workshop")
+  expect tab.is_visible("Start pushing") and not tab.is_visible("Tea break")
+}
+
+test "starting again gives a whole boat, and Space then pivots it and doesn't press the toolbar" {
+  tab = start_pushing()
+  wait(7s)
+  expect figures(tab) != ["100%", "0"]
+  tab.click("Start again")
+  expect figures(tab) == ["100%", "0"] and boat_on_plan(tab) == (0, 0, 0)
+  wait(500ms)
+  hold_space(tab, 1100ms)
+  expect boat_on_plan(tab) == (60, 0, 45)
 }

@@ -1,7 +1,7 @@
-// The game's one button, which any of several keys and fingers can hold down.
+// The game's one button, which the space bar, the mouse or any finger can hold down.
 import ./rules/carry { Button }
 
-pub type Holder = key(Text) | pointer(Int)
+pub type Holder = space | pointer(Int)
 
 var holders = Set<Holder>()
 
@@ -10,7 +10,7 @@ var is_tap_waiting = false
 
 pub live is_held = not @holders.is_empty()
 
-pub fn press(take holder: Holder) {
+pub fn press(holder: Holder) {
   @holders.add(holder)
   @is_tap_waiting = true
 }

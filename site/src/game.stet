@@ -10,20 +10,53 @@ pub type Phase = briefing | hauling
 pub var basement = Basement(1)
 pub var haul = Haul(@basement.plan)
 pub var phase = Phase.briefing
+pub var is_paused = false
+
+// This goes up whenever the boat is put back in the workshop.
+pub var attempt = 0
+
+pub live is_moving = @phase == :hauling
+pub live is_running = @is_moving and not @is_paused
+pub live place = Placement.of(@haul.carry.pose)
 
 // Frames fall between ticks, so the boat is drawn part of the way on from where it last was.
-var last_place = current_place()
+var last_place = @place
 var part_tick = 0.0
 
-pub live is_running = @phase == :hauling
-
-fn current_place() -> Placement { Placement.of(@haul.carry.pose) }
-
-pub fn shown_place() -> Placement { @last_place.toward(current_place(), @part_tick) }
+pub fn shown_place() -> Placement { @last_place.toward(@place, @part_tick) }
 
 pub fn start_hauling() {
+  if @phase != :briefing { put_boat_back() }
+  enter(:hauling)
+}
+
+pub fn give_up() {
+  put_boat_back()
+  enter(:briefing)
+}
+
+pub fn pause() { @is_paused = @is_moving }
+
+pub fn resume() { enter(@phase) }
+
+fn put_boat_back() {
+  @haul = Haul(@basement.plan)
+  @attempt += 1
+}
+
+fn enter(next: Phase) {
+  @phase = next
+  @is_paused = false
+  @last_place = @place
   button.release_all()
-  @phase = :hauling
+}
+
+// Nobody can see the boat from another window, and a key that's let go there is never reported.
+task pause_when_away {
+  loop {
+    await Window.wait_for(["blur", "visibilitychange"])
+    pause()
+  }
 }
 
 task keep_time {
@@ -44,6 +77,6 @@ task keep_time {
 }
 
 fn tick() {
-  @last_place = current_place()
+  @last_place = @place
   @haul.step(button.read(), @basement.plan)
 }

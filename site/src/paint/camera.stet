@@ -15,6 +15,19 @@ pub fn Camera.on(subject: Vector, span: F64, screen: Screen) -> Camera {
   Camera { center: subject, zoom: min(screen.width * 1.25, screen.height) / span }
 }
 
+// Fits `span` centimeters into the space that a card leaves. As in style.css, the card is down the
+// left of a wide screen, and along the bottom of a tall one.
+pub fn Camera.beside_card(subject: Vector, span: F64, screen: Screen) -> Camera {
+  covered = if screen.width > screen.height {
+    Vector { x: min(470.0, screen.width * 0.56) }
+  } else {
+    Vector { y: -min(560.0, screen.height * 0.68) }
+  }
+
+  zoom = min(screen.width - covered.x, (screen.height + covered.y) * 1.2) / span
+  Camera { center: subject - covered / (2.0 * zoom), zoom }
+}
+
 pub fn Camera.ease_toward(edit self, goal: Camera, seconds: F64) {
   share = 1.0 - (-4.0 * seconds).exp()
   @center += (goal.center - @center) * share
