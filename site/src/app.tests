@@ -20,10 +20,10 @@ test "the boat pivots on the spot while Space is down, and goes on when it's up"
   (x, _, _) = boat_on_plan(tab)
   tab.key_down("space")
   wait(1100ms)
-  expect doing(tab) == "Pivoting" and boat_on_plan(tab) == (x, 0, 45)
+  expect doing(tab) == "Pivoting" and boat_on_plan(tab) == (x, 0, 315)
   tab.key_up("space")
   wait(500ms)
-  expect doing(tab) == "Pushing" and boat_on_plan(tab) == (x + 42, 42, 45)
+  expect doing(tab) == "Pushing" and boat_on_plan(tab) == (x + 42, -42, 315)
 }
 
 test "a tap that's over between two frames still counts" {
@@ -106,5 +106,5 @@ test "starting again gives a whole boat, and Space then pivots it and doesn't pr
   expect figures(tab) == ["100%", "0"] and boat_on_plan(tab) == (0, 0, 0)
   wait(500ms)
   hold_space(tab, 1100ms)
-  expect boat_on_plan(tab) == (60, 0, 45)
+  expect boat_on_plan(tab) == (60, 0, 315)
 }

@@ -5,7 +5,7 @@ import ../rules/basement { Basement }
 import ../rules/geometry { Rect }
 import ../rules/haul { Haul }
 import ../rules/route { Pivot }
-import ../rules/vector { Placement }
+import ../rules/vector { Placement, Vector }
 import ./boat { BoatSprite }
 import ./chalk { paint_rings, paint_route, paint_sight_line, paint_swing_arrow }
 import ./chips { Chips }
@@ -62,6 +62,7 @@ pub fn BasementScene.paint(
   paint_earth(pen, view)
   paint_floors(pen, basement.rooms, view)
   paint_route(pen, guide, @pivots, boat.position)
+  paint_rings(pen, @pivots)
   @chips.paint_landed(pen)
   paint_wall_shadows(pen, @masonry)
   if not haul.is_out { paint_sight_line(pen, boat) }
@@ -70,7 +71,12 @@ pub fn BasementScene.paint(
   paint_walls(pen, @masonry)
   paint_closets(pen, basement, view)
   @chips.paint_flying(pen)
-  paint_rings(pen, @pivots)
+
+  // A ring shows through the boat, so that the player can see the mast come up to it.
+  paint_rings(
+    pen,
+    @pivots.filter(pivot => (Vector.of(pivot.from.mast()) - boat.spot(30.0, 0.0)).length() < 150.0),
+  )
   if haul.is_out { return }
   paint_swing_arrow(pen, boat, haul.carry.next_side(guide), haul.carry.swing is not none)
 }

@@ -120,6 +120,13 @@ fn paint_damage(pen: Pen, hull: Hull) {
   pen.global_composite_operation = :destination_out
   trace_cells(pen, hull.lost, 0.9 * F64(cell_size))
   fill(pen, "black")
+
+  // The painted outline lies a little outside the cells, so it would outlast them as a sliver.
+  if hull.is_unscratched() { return }
+  pen.global_composite_operation = :destination_in
+  pen.begin_path()
+  for cell in hull.kept { pen.rect(cell.ahead - 7, cell.across - 5, 14, 10) }
+  fill(pen, "black")
 }
 
 fn tint(pen: Pen, compartment: Compartment) {

@@ -34,7 +34,6 @@ pub fn paint_route(pen: Pen, guide: Guide, pivots: [Pivot], mast: Vector) {
   pen.restore()
 }
 
-// These go over the boat, so that the player can see the mast come up to one.
 pub fn paint_rings(pen: Pen, pivots: [Pivot]) {
   for pivot in pivots {
     center = Vector.of(pivot.from.mast())

@@ -38,3 +38,7 @@ test "well before a corner, a tap steers back toward the line" {
   expect Carry { pose: Pose { ..at_origin, y: -20 * cm } }.next_side(corner) == :starboard
   expect Carry { pose: Pose { ..at_origin, y: 20 * cm } }.next_side(corner) == :port
 }
+
+test "on the line, the helpers are ready for the next corner however far off it is" {
+  expect Carry { pose: at_origin }.next_side(corner) == :port
+}
