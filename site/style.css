@@ -30,7 +30,10 @@ canvas {
 }
 
 dialog { background: var(--paper); color: var(--ink) }
+h2 { font-family: var(--font-heading); font-weight: 700 }
 dialog h2 { font-size: 1.7rem }
+footer button:not(.primary) { background: #ecdcba }
+footer button:not(.primary):hover { background: #e3cfa4 }
 
 /* Figures */
 
@@ -54,6 +57,10 @@ dialog h2 { font-size: 1.7rem }
 .map { bottom: var(--edge); left: var(--edge); width: 200px }
 .map svg { max-height: 100px }
 .map p { margin: 4px 0 0; font-size: 0.85rem; text-align: center }
+
+.water { height: 12px; margin: 6px 0; overflow: hidden; border-radius: 6px; background: rgb(255 255 255 / 0.2) }
+.water div { height: 100%; background: #56b4f5 }
+.water.high div { background: #ff7a63 }
 
 .prompt {
   bottom: calc(var(--edge) + 6px);
@@ -106,6 +113,9 @@ dialog h2 { font-size: 1.7rem }
 .sheet h1 small { color: #b8372b; font-size: 0.6em; font-style: italic; font-weight: 400 }
 .sheet h2 { margin: 0; font-size: 2rem; line-height: 1.1 }
 .sheet header p { margin: 8px 0 0; color: var(--faded-ink); font: italic 1.08rem var(--font-heading) }
+
+.sheet > p { margin: 0; font-size: 0.95rem; line-height: 1.35 }
+.sheet .figures { justify-content: space-between }
 
 .sheet footer {
   position: sticky;

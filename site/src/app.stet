@@ -6,8 +6,8 @@ import widgets/tooltips { Tooltips }
 import ./button
 import ./game
 import ./stage { Stage }
-import ./views/cards { Briefing }
-import ./views/hud { Hud }
+import ./views/cards { Briefing, Inspection }
+import ./views/hud { HaulingHud, SailingHud }
 
 type Shortcut = pause | restart
 
@@ -33,7 +33,7 @@ fn press_key(event: KeyEvent) {
   } else if @listener.press(event, @commands) is some(shortcut) {
     match shortcut {
       :pause => game.pause()
-      :restart => game.start_hauling()
+      :restart => game.start_again()
     }
   }
 }
@@ -49,7 +49,9 @@ view Page() {
     <Stage/>
     match game.phase {
       :briefing => <Briefing/>
-      :hauling => <Hud/>
+      :hauling => <HaulingHud/>
+      :inspecting => <Inspection/>
+      :sailing | :finished => if game.voyage is some(voyage) { <SailingHud voyage={voyage}/> }
     }
     <Toolbar/>
     if game.is_paused { <Paused/> }
@@ -64,7 +66,7 @@ view Toolbar() {
         aria-label="Start again"
         data-tip="Start again"
         data-tip-keys="R"
-        on.click={game.start_hauling()}
+        on.click={game.start_again()}
       >
         <Icon name={icons.rotate_ccw}/>
       </button>

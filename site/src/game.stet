@@ -4,30 +4,46 @@ import ./rules/basement { Basement }
 import ./rules/carry { ticks_a_second }
 import ./rules/haul { Haul }
 import ./rules/vector { Placement }
+import ./rules/voyage { Voyage }
 
-pub type Phase = briefing | hauling
+// The last moment of a haul or a voyage stays on the screen for this long before its card appears.
+const lingering_ticks = 80
+
+pub type Phase = briefing | hauling | inspecting | sailing | finished
 
 pub var basement = Basement(1)
 pub var haul = Haul(@basement.plan)
+pub var voyage: Voyage? = none
 pub var phase = Phase.briefing
 pub var is_paused = false
 
-// This goes up whenever the boat is put back in the workshop.
-pub var attempt = 0
+// This goes up whenever the boat is put back in the workshop, or launched.
+pub var scene_number = 0
 
-pub live is_moving = @phase == :hauling
+pub live is_moving = @phase is :hauling | :sailing
 pub live is_running = @is_moving and not @is_paused
-pub live place = Placement.of(@haul.carry.pose)
+pub live place = @voyage?.place else Placement.of(@haul.carry.pose)
 
 // Frames fall between ticks, so the boat is drawn part of the way on from where it last was.
 var last_place = @place
 var part_tick = 0.0
+var ticks_lingered = 0
 
 pub fn shown_place() -> Placement { @last_place.toward(@place, @part_tick) }
 
 pub fn start_hauling() {
   if @phase != :briefing { put_boat_back() }
   enter(:hauling)
+}
+
+pub fn launch() {
+  @voyage = Voyage.launch(@haul.hull)
+  @scene_number += 1
+  enter(:sailing)
+}
+
+pub fn start_again() {
+  if @phase == :sailing { launch() } else { start_hauling() }
 }
 
 pub fn give_up() {
@@ -41,13 +57,15 @@ pub fn resume() { enter(@phase) }
 
 fn put_boat_back() {
   @haul = Haul(@basement.plan)
-  @attempt += 1
+  @voyage = none
+  @scene_number += 1
 }
 
 fn enter(next: Phase) {
   @phase = next
   @is_paused = false
   @last_place = @place
+  @ticks_lingered = 0
   button.release_all()
 }
 
@@ -69,14 +87,26 @@ task keep_time {
     // After a stall, the boat mustn't leap ahead of the player.
     @part_tick += min(now - last_frame, 100.0) * F64(ticks_a_second) / 1000.0
     last_frame = now
-    while @part_tick >= 1.0 and @is_running {
+    while @part_tick >= 1.0 {
       @part_tick -= 1.0
-      tick()
+      if @is_running { tick() }
     }
   }
 }
 
 fn tick() {
   @last_place = @place
-  @haul.step(button.read(), @basement.plan)
+  pressed = button.read()
+  if edit @voyage is some(voyage) {
+    voyage.step(pressed)
+    if voyage.outcome != :afloat { linger_before(:finished) }
+  } else {
+    @haul.step(pressed, @basement.plan)
+    if @haul.is_out { linger_before(:inspecting) }
+  }
+}
+
+fn linger_before(next: Phase) {
+  @ticks_lingered += 1
+  if @ticks_lingered >= lingering_ticks { enter(next) }
 }

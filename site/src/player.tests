@@ -1,5 +1,5 @@
 // Steps and questions that the page tests share.
-import test_tabs { BrowserTab, css, open_tab, wait }
+import test_tabs { BrowserTab, becomes_true, css, open_tab, wait }
 
 pub const picture = css("canvas")
 
@@ -31,4 +31,15 @@ pub fn boat_on_plan(tab: BrowserTab) -> (Int, Int, Int) {
   numbers =
     transform.replace("(", " ").replace(")", " ").words().list().filter_map(word => word.to_int())
   (numbers[0], numbers[1], numbers[2])
+}
+
+// The first house has its rings 660 cm east of the start, and then 640 cm north of that.
+pub fn haul_out_of_first_house(second_turn_after: Duration = 5300ms) -> BrowserTab {
+  tab = start_pushing()
+  wait(5500ms)
+  hold_space(tab, 2100ms)
+  wait(second_turn_after)
+  hold_space(tab, 2100ms)
+  expect becomes_true(30s, () => tab.is_visible("Launch her"))
+  tab
 }

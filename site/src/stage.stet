@@ -4,6 +4,7 @@ import ./button
 import ./game
 import ./paint/camera { Camera, Screen }
 import ./paint/pen { Pen }
+import ./paint/pond_scene { PondScene }
 import ./paint/basement_scene { BasementScene }
 
 // Pressing anywhere on the picture holds the button. With a handler for moves, the canvas keeps
@@ -23,36 +24,55 @@ pub view Stage() {
 
 fn animate(canvas: HTMLCanvasElement) {
   pen = canvas.get_context("2d") else return
-  loop { await film_attempt(canvas, pen) }
-}
-
-fn film_attempt(canvas: HTMLCanvasElement, pen: Pen) {
-  attempt = game.attempt
-  var scene = BasementScene(game.basement, game.haul)
-  var camera = wanted_camera(fit(canvas))
-  var last_frame: F64? = none
+  var film = Film(fit(canvas))
+  var last_frame = await Window.next_frame()
   loop {
     now = await Window.next_frame()
-    if game.attempt != attempt { return }
-    seconds = if game.is_paused { 0.0 } else { min(now - (last_frame else now), 100.0) / 1000.0 }
+    seconds = if game.is_paused { 0.0 } else { min(now - last_frame, 100.0) / 1000.0 }
     last_frame = now
-
     screen = fit(canvas)
-    boat = game.shown_place()
-    camera.ease_toward(wanted_camera(screen), seconds)
-    camera.aim(pen, screen)
-    scene.advance(game.basement, game.haul, boat, seconds)
-    scene.paint(pen, camera.view(screen), game.basement, game.haul, boat)
-    scene.paint_speech(pen, camera.zoom)
+    if film.scene_number != game.scene_number { film = Film(screen) }
+    film.shoot(pen, screen, seconds)
+  }
+}
+
+type Scene = indoors(BasementScene) | outdoors(PondScene)
+type Film { scene_number: Int, scene: Scene, camera: Camera }
+
+fn Film.new(screen: Screen) -> Film {
+  scene: Scene = match game.voyage {
+    some(voyage) => :outdoors(PondScene(voyage))
+    none => :indoors(BasementScene(game.basement, game.haul))
+  }
+
+  Film { scene_number: game.scene_number, scene, camera: wanted_camera(screen) }
+}
+
+fn Film.shoot(edit self, pen: Pen, screen: Screen, seconds: F64) {
+  @camera.ease_toward(wanted_camera(screen), seconds)
+  @camera.aim(pen, screen)
+  (boat, view) = (game.shown_place(), @camera.view(screen))
+  match edit @scene {
+    :indoors(scene) => {
+      scene.advance(game.basement, game.haul, boat, seconds)
+      scene.paint(pen, view, game.basement, game.haul, boat)
+      scene.paint_speech(pen, @camera.zoom)
+    }
+    :outdoors(scene) => if game.voyage is some(voyage) {
+      scene.advance(voyage, boat, seconds)
+      scene.paint(pen, view, voyage, boat)
+    }
   }
 }
 
 fn wanted_camera(screen: Screen) -> Camera {
   boat = game.shown_place()
-  if game.is_moving {
-    Camera.on(boat.spot(110.0, 0.0), 880.0, screen)
-  } else {
-    Camera.beside_card(boat.position, 620.0, screen)
+  match game.phase {
+    :briefing => Camera.beside_card(boat.position, 620.0, screen)
+    :inspecting => Camera.beside_card(boat.spot(-80.0, 0.0), 700.0, screen)
+    :hauling => Camera.on(boat.spot(110.0, 0.0), 880.0, screen)
+    :sailing => Camera.on(boat.spot(280.0, 0.0), 1500.0, screen)
+    :finished => Camera.beside_card(boat.position, 1000.0, screen)
   }
 }
 

@@ -53,11 +53,17 @@ pub fn paint_sight_line(pen: Pen, boat: Placement) {
 }
 
 // An arrow at the bow, which points to the side that a press swings it to.
-pub fn paint_swing_arrow(pen: Pen, boat: Placement, side: Side, is_swinging: Bool) {
+pub fn paint_swing_arrow(
+  pen: Pen,
+  boat: Placement,
+  side: Side,
+  is_swinging: Bool,
+  size: F64 = 1.0,
+) {
   (radius, from, to) = (150.0, 0.2, if is_swinging { 0.55 } else { 0.42 })
   tip = Placement { position: Vector.along(to) * radius, angle: to + pi / 2.0 }
   at(pen, boat, () => {
-    if side == :port { pen.scale(1, -1) }
+    pen.scale(size, if side == :port { -size } else { size })
     for (color, width) in [
       ("rgb(40 25 10 / 0.6)", 10.0),
       (if is_swinging { yellow } else { "white" }, 5.5),

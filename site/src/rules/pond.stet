@@ -11,7 +11,7 @@ pub const marks: List<Vector> = [
   Vector { x: -300.0, y: -520.0 },
   Vector { x: 1050.0, y: -250.0 },
   Vector { x: 250.0, y: 620.0 },
-  Vector { x: -1400.0, y: 260.0 },
+  Vector { x: -1530.0, y: 200.0 },
 ]
 
 // A mark is reached when the mast comes this close.

@@ -6,14 +6,14 @@ import ./pond { kept_off_bank, mark_radius, marks, slipway }
 import ./vector { Placement, Vector, turn_between }
 
 // Water is counted in drops, and its rates are for one tick.
-const drops_a_leak = 23
-const drops_bailed = 33
+const drops_a_leak = 18
+const drops_bailed = 28
 const drops_a_cell_floats = 60
 
 // Speeds are for one second. Turning is in thousandths of a radian, clockwise.
 const top_speed = 250.0
 const rudder_turn = 1400
-const most_veer = 600
+const most_veer = 500
 
 pub type Outcome = afloat | home | sunk
 
@@ -46,7 +46,7 @@ pub fn veer_of(hull: Hull) -> Int {
   claim (result < 0) == (hull.lost_from(:port) > hull.lost_from(:starboard))
   claim result.abs() < rudder_turn
 
-  (5 * (Int(hull.lost_from(:starboard)) - hull.lost_from(:port))).clamp(-most_veer, most_veer)
+  (3 * (Int(hull.lost_from(:starboard)) - hull.lost_from(:port))).clamp(-most_veer, most_veer)
 }
 
 pub fn Voyage.step(edit self, button: Button) {

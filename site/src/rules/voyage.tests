@@ -50,13 +50,13 @@ test "a boat that's scraped evenly wanders" {
 
 test "bailing keeps up with one leak but not with two, and steering stops the bailing" {
   expect held(hull_with_leaks(1), :up, 100).water == 0
-  expect held(hull_with_leaks(2), :up, 100).water == 1300
-  expect held(hull_with_leaks(1), :down, 100).water == 2300
+  expect held(hull_with_leaks(2), :up, 100).water == 800
+  expect held(hull_with_leaks(1), :down, 100).water == 1800
 }
 
-test "a good sailor gets home with three leaks, but not with five" {
-  for count in 0..=3 { expect sailed_well(hull_with_leaks(count)).outcome == :home }
-  for count in 5..=10 { expect sailed_well(hull_with_leaks(count)).outcome == :sunk }
+test "a good sailor gets home with four leaks, but not with six" {
+  for count in 0..=4 { expect sailed_well(hull_with_leaks(count)).outcome == :home }
+  for count in 6..=10 { expect sailed_well(hull_with_leaks(count)).outcome == :sunk }
 }
 
 test "a boat that has lost all the planking of one side can still be sailed home" {
@@ -71,7 +71,7 @@ test "a boat that has lost all the planking of one side can still be sailed home
 test "half a boat holds half as much water" {
   half = held(hull_without([rect_in_cm(-200, 0, 200, 90)]), :down, 2000)
   expect half.leaks.size == 5 and half.outcome == :sunk and half.percent_full() == 100
-  expect half.ticks == 30 * Hull().kept.size / 115 + 1
+  expect half.ticks == 30 * Hull().kept.size / 90 + 1
 }
 
 test "the boat stays on the pond, and a voyage that's over stays over" {

@@ -1,17 +1,28 @@
 // The figures about a hull, as the page shows them.
 import ./hull { Hull }
+import ./voyage { veer_of }
 
 pub fn percent_text(thousandths: Int) -> Text {
   if thousandths == 1000 { "100%" } else { "{thousandths / 10}.{thousandths % 10}%" }
 }
 
-pub fn leak_list(hull: Hull) -> Text {
-  hull.leaks().map(leak => leak.compartment.name()).join(", ")
+pub fn inspection_title(hull: Hull) -> Text {
+  if hull.is_unscratched() { return "Not a scratch" }
+  match hull.leaks().size {
+    0 => "Only the paintwork"
+    1..=3 => "Out, more or less"
+    else => if hull.thousandths_left() >= 500 { "Most of it is out" } else { "Some of it is out" }
+  }
 }
 
-test percent_text {
-  1000 => "100%"
-  999  => "99.9%"
-  905  => "90.5%"
-  7    => "0.7%"
+pub fn leak_report(hull: Hull) -> Text {
+  names = hull.leaks().map(leak => leak.compartment.name())
+  if names.is_empty() { "All ten compartments are sound." } else { "Breached: {names.join(", ")}." }
+}
+
+// A slight veer is lost in the wandering that any scrape causes.
+pub fn course_report(hull: Hull) -> Text {
+  if hull.is_unscratched() { return "True" }
+  veer = veer_of(hull)
+  if veer.abs() < 15 { "Wanders" } else if veer < 0 { "Veers left" } else { "Veers right" }
 }

@@ -3,7 +3,8 @@ import icons { Icon }
 import widgets/shortcuts { KeyCaps }
 import ../game
 import ../rules/house { turn_count }
-import ./diagrams { FloorPlan }
+import ../rules/wording { course_report, inspection_title, leak_report, percent_text }
+import ./diagrams { Damage, FloorPlan }
 
 pub view Briefing() {
   <section class="sheet" aria-label="Before you start">
@@ -39,6 +40,31 @@ pub view Briefing() {
     </ul>
     <footer>
       <button class="primary" autofocus on.click={game.start_hauling()}>"Start pushing"</button>
+    </footer>
+  </section>
+}
+
+pub view Inspection() {
+  live hull = game.haul.hull
+
+  <section class="sheet" aria-label="Inspection">
+    <header>
+      <h2>{inspection_title(@hull)}</h2>
+      <p>{leak_report(@hull)}</p>
+    </header>
+    <figure class="blueprint"><Damage hull={@hull}/></figure>
+    <dl class="figures">
+      <div><dt>"Hull"</dt><dd>{percent_text(@hull.thousandths_left())}</dd></div>
+      <div><dt>"Leaks"</dt><dd>{@hull.leaks().size}</dd></div>
+      <div><dt>"Course"</dt><dd>{course_report(@hull)}</dd></div>
+    </dl>
+    <p>
+      "Sail round three buoys and home to the jetty. " <b>"Hold"</b> " to steer"
+      if @hull.leaks().is_empty() { "." } else { ", and " <b>"let go"</b> " to bail." }
+    </p>
+    <footer>
+      <button class="primary" autofocus on.click={game.launch()}>"Launch her"</button>
+      <button on.click={game.start_hauling()}>"Try the basement again"</button>
     </footer>
   </section>
 }

@@ -36,6 +36,7 @@ pub view Damage(hull: Hull) {
     <polygon class="hull" points={hull_points}/>
     <path class="frames" d={frames}/>
     <path class="lost" d={path_of_losses(hull)}/>
+    <polygon class="as-built" points={hull_points}/>
     for i, leak in hull.leaks() key i {
       x = leak.compartment.bay.ends_at - if leak.compartment.bay == :bow { 48 } else { 32 }
       y = if leak.compartment.side == :port { -21 } else { 21 }

@@ -1,41 +1,69 @@
 // What's over the canvas while the boat is moving.
 import ../button
 import ../game
+import ../rules/haul { Haul }
+import ../rules/hull { Hull }
+import ../rules/pond { marks }
+import ../rules/voyage { Voyage }
 import ../rules/wording { percent_text }
 import ./diagrams { Damage, FloorPlan }
 
-pub view Hud() {
-  <section class="gauges panel" aria-label="The boat">
-    <Damage hull={game.haul.hull}/>
-    <dl class="figures">
-      <div><dt>"Hull"</dt><dd>{percent_text(game.haul.hull.thousandths_left())}</dd></div>
-      <div><dt>"Leaks"</dt><dd>{game.haul.hull.leaks().size}</dd></div>
-    </dl>
-  </section>
+pub view HaulingHud() {
+  <Gauges hull={game.haul.hull}/>
   <section class="map panel" aria-label="The basement">
     <FloorPlan basement={game.basement} boat={game.place}/>
     <p>{game.basement.room_at(game.haul.carry.pose.mast()).label}</p>
   </section>
-  <p class="prompt" class.held={button.is_held}>
-    <strong>{@doing}</strong>
-    <span>{@advice}</span>
-  </p>
+  <Prompt words={hauling_words(game.haul)}/>
 }
 
-live doing = if game.haul.is_out {
-  "Out!"
-} else if game.haul.carry.swing is not none {
-  "Pivoting"
-} else if game.haul.is_jammed {
-  "Stuck"
-} else {
-  "Pushing"
+pub view SailingHud(voyage: Voyage) {
+  <Gauges hull={voyage.hull}/>
+  <section class="map panel" aria-label="The voyage">
+    <dl class="figures"><div><dt>"Water aboard"</dt><dd>"{voyage.percent_full()}%"</dd></div></dl>
+    <div class="water" class.high={voyage.percent_full() >= 70}>
+      <div style.width="{voyage.percent_full()}%"></div>
+    </div>
+    <p>
+      if voyage.marks_reached < marks.size - 1 {
+        "Make for buoy {voyage.marks_reached + 1} of {marks.size - 1}"
+      } else {
+        "Make for the jetty"
+      }
+    </p>
+  </section>
+  <Prompt words={sailing_words(voyage)}/>
 }
 
-live advice = if game.haul.is_out {
-  "Daylight at last"
-} else if button.is_held {
-  "Let go to push"
-} else {
-  "Hold to pivot"
+view Gauges(hull: Hull) {
+  <section class="gauges panel" aria-label="The boat">
+    <Damage hull={hull}/>
+    <dl class="figures">
+      <div><dt>"Hull"</dt><dd>{percent_text(hull.thousandths_left())}</dd></div>
+      <div><dt>"Leaks"</dt><dd>{hull.leaks().size}</dd></div>
+    </dl>
+  </section>
+}
+
+// This looks like the button, though a press anywhere will do. It says what's happening, and what
+// to do next.
+view Prompt(words: (Text, Text)) {
+  <p class="prompt" class.held={button.is_held}><strong>{words.0}</strong><span>{words.1}</span></p>
+}
+
+fn hauling_words(haul: Haul) -> (Text, Text) {
+  if haul.is_out { return ("Out!", "Daylight at last") }
+  if haul.carry.swing is not none { return ("Pivoting", "Let go to push") }
+  (if haul.is_jammed { "Stuck" } else { "Pushing" }, "Hold to pivot")
+}
+
+fn sailing_words(voyage: Voyage) -> (Text, Text) {
+  is_leaking = not voyage.leaks.is_empty()
+  match voyage.outcome {
+    :home => ("Home!", "Put the kettle on")
+    :sunk => ("Sunk", "It’s only waist deep")
+    :afloat if voyage.helm is none =>
+      (if is_leaking { "Bailing" } else { "Sailing" }, "Hold to steer")
+    :afloat => ("Steering", if is_leaking { "Let go to bail" } else { "Let go to sail on" })
+  }
 }

@@ -1,0 +1,23 @@
+import ./samples { hull_without, rect_in_cm }
+
+test percent_text {
+  1000 => "100%"
+  999  => "99.9%"
+  905  => "90.5%"
+  7    => "0.7%"
+}
+
+fn report_on(hull: Hull) -> List<Text> {
+  [inspection_title(hull), leak_report(hull), course_report(hull)]
+}
+
+test "the inspection says what the damage is, and what it will do" {
+  expect report_on(Hull()) == ["Not a scratch", "All ten compartments are sound.", "True"]
+  expect report_on(hull_without([rect_in_cm(-16, 52, -12, 90)]))
+    == ["Only the paintwork", "All ten compartments are sound.", "Wanders"]
+  expect report_on(hull_without([rect_in_cm(-40, -90, -24, -30)]))
+    == ["Out, more or less", "Breached: port aft, port midships.", "Veers left"]
+  expect inspection_title(hull_without([rect_in_cm(-200, 20, 200, 90)])) == "Most of it is out"
+  expect inspection_title(hull_without([rect_in_cm(-200, -20, 200, 90)])) == "Some of it is out"
+  expect course_report(hull_without([rect_in_cm(-200, 20, 200, 90)])) == "Veers right"
+}
