@@ -32,8 +32,8 @@ canvas {
 dialog { background: var(--paper); color: var(--ink) }
 h2 { font-family: var(--font-heading); font-weight: 700 }
 dialog h2 { font-size: 1.7rem }
-footer button:not(.primary) { background: #ecdcba }
-footer button:not(.primary):hover { background: #e3cfa4 }
+footer > button:not(.primary) { background: #ecdcba }
+footer > button:not(.primary):hover { background: #e3cfa4 }
 
 /* Figures */
 
@@ -117,7 +117,7 @@ footer button:not(.primary):hover { background: #e3cfa4 }
 .sheet > p { margin: 0; font-size: 0.95rem; line-height: 1.35 }
 .sheet .figures { justify-content: space-between }
 
-.sheet footer {
+.sheet > footer {
   position: sticky;
   bottom: 0;
   display: flex;
@@ -127,16 +127,37 @@ footer button:not(.primary):hover { background: #e3cfa4 }
   background: var(--paper);
 }
 
-.sheet footer button { flex: 1; min-height: 42px; white-space: nowrap }
-.sheet footer .primary { flex-basis: 100%; min-height: 50px; font-size: 1.1rem }
+.sheet > footer > button { flex: 1; min-height: 42px; white-space: nowrap }
+.sheet > footer > .primary { flex-basis: 100%; min-height: 50px; font-size: 1.1rem }
 
 .blueprint { margin: 0; padding: 12px 14px; border-radius: 10px; background: var(--blueprint); color: #dcebff }
-.blueprint svg { height: 130px }
+.blueprint > svg { height: 130px }
+.blueprint figcaption strong { flex: 1 }
 .blueprint figcaption { display: flex; justify-content: space-between; gap: 12px; margin-top: 6px; color: inherit; font-size: 0.9rem }
 
 .how-to { display: grid; gap: 9px; margin: 0; padding: 0; font-size: 0.95rem; line-height: 1.35; list-style: none }
 .how-to li { display: grid; grid-template-columns: 22px 1fr; gap: 10px; margin: 0 }
 .how-to svg { width: 20px; height: 20px; color: #b8372b }
+
+/* Stars and houses */
+
+.stars { display: inline-flex; align-items: center; gap: 1px }
+.stars span { display: flex; opacity: 0.45 }
+.stars .earned { opacity: 1 }
+.earned svg { fill: var(--yellow) }
+
+.awards { display: grid; grid-template-columns: repeat(3, 1fr); margin: 0; padding: 18px 8px; border-radius: 10px; background: var(--blueprint); color: #a9c1e0; list-style: none }
+.awards li { display: grid; justify-items: center; gap: 6px; margin: 0; font-size: 0.9rem }
+.awards svg { width: 54px; height: 54px; stroke-width: 1 }
+.awards .earned { color: var(--yellow); font-weight: 700 }
+
+.houses { display: grid; grid-template-columns: repeat(4, 1fr); gap: 8px }
+.houses button { display: grid; justify-items: center; gap: 2px; padding: 8px 0; border-radius: 10px; background: #ecdcba }
+.houses button:hover { background: #e3cfa4 }
+.houses button[aria-current="true"] { background: var(--blueprint); color: white }
+.houses strong { font: 700 1.4rem var(--font-heading) }
+.houses small { color: inherit }
+.other-house { display: grid; grid-template-columns: 1fr auto; align-items: end; gap: 8px }
 
 @media (orientation: landscape) {
   .sheet {
@@ -162,9 +183,9 @@ footer button:not(.primary):hover { background: #e3cfa4 }
   .sheet h1, .sheet h2 { font-size: 1.6rem }
   .sheet h1 span { display: inline }
   .sheet header p { margin-top: 4px; font-size: 0.95rem }
-  .sheet footer { padding-bottom: 14px }
+  .sheet > footer { padding-bottom: 14px }
   .blueprint { padding: 8px 12px }
-  .blueprint svg { height: 70px }
+  .blueprint > svg { height: 70px }
   .how-to { gap: 5px; font-size: 0.87rem }
   .panel { width: 150px; padding: 8px 10px }
   .figures { column-gap: 14px }

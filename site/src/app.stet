@@ -6,7 +6,7 @@ import widgets/tooltips { Tooltips }
 import ./button
 import ./game
 import ./stage { Stage }
-import ./views/cards { Briefing, Inspection }
+import ./views/cards { Briefing, Inspection, Verdict }
 import ./views/hud { HaulingHud, SailingHud }
 
 type Shortcut = pause | restart
@@ -51,7 +51,8 @@ view Page() {
       :briefing => <Briefing/>
       :hauling => <HaulingHud/>
       :inspecting => <Inspection/>
-      :sailing | :finished => if game.voyage is some(voyage) { <SailingHud voyage={voyage}/> }
+      :sailing => if game.voyage is some(voyage) { <SailingHud voyage={voyage}/> }
+      :finished => if game.voyage is some(voyage) { <Verdict voyage={voyage}/> }
     }
     <Toolbar/>
     if game.is_paused { <Paused/> }

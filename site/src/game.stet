@@ -1,8 +1,12 @@
 // The state of the game, and its clock.
+import router
 import ./button
+import ./records
 import ./rules/basement { Basement }
 import ./rules/carry { ticks_a_second }
 import ./rules/haul { Haul }
+import ./rules/house { House }
+import ./rules/logbook { Score }
 import ./rules/vector { Placement }
 import ./rules/voyage { Voyage }
 
@@ -11,7 +15,7 @@ const lingering_ticks = 80
 
 pub type Phase = briefing | hauling | inspecting | sailing | finished
 
-pub var basement = Basement(1)
+pub var basement = Basement(house_in_address() else records.latest_house())
 pub var haul = Haul(@basement.plan)
 pub var voyage: Voyage? = none
 pub var phase = Phase.briefing
@@ -30,6 +34,16 @@ var part_tick = 0.0
 var ticks_lingered = 0
 
 pub fn shown_place() -> Placement { @last_place.toward(@place, @part_tick) }
+
+fn house_in_address() -> House? { House.of(try (try router.query("house")).to_int()) }
+
+// The address has the house's number, so that it can be sent to a friend.
+pub fn move_to(house: House) {
+  @basement = Basement(house)
+  give_up()
+  records.note_visit(house)
+  router.replace("?house={house}")
+}
 
 pub fn start_hauling() {
   if @phase != :briefing { put_boat_back() }
@@ -99,7 +113,9 @@ fn tick() {
   pressed = button.read()
   if edit @voyage is some(voyage) {
     voyage.step(pressed)
-    if voyage.outcome != :afloat { linger_before(:finished) }
+    if voyage.outcome == :afloat { return }
+    if @ticks_lingered == 0 { records.note_score(@basement.house, Score.of(voyage)) }
+    linger_before(:finished)
   } else {
     @haul.step(pressed, @basement.plan)
     if @haul.is_out { linger_before(:inspecting) }

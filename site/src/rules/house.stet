@@ -5,7 +5,7 @@ import ./geometry { cm }
 pub const last_house = 999
 pub const hardest_house = 12
 
-pub type House = Int where 1 <= it <= last_house
+pub type House = Int where 1 <= it <= last_house, "The houses go from 1 to 999."
 
 pub table turn_count(house: House) -> Int {
   1      => 2

@@ -5,6 +5,8 @@ import ./guide { Guide }
 import ./hull { Hull }
 import ./pose { Heading, Pose }
 import ./route { Route }
+import ./vector { turn_between }
+import ./voyage { Voyage }
 import ./walls { Walls }
 
 // The boat points east, so its starboard side is toward the bottom.
@@ -27,4 +29,22 @@ pub fn hull_without(take bites: List<Rect>) -> Hull {
 // Goes seven meters east. With no guide, every pivot is to starboard.
 pub fn hall_route() -> Route {
   Route.record(at_origin, Guide { points: [] }, List.filled(350, Button.up))
+}
+
+// Steers when the mark is well off the bow, and bails the rest of the time.
+pub fn good_helm(voyage: Voyage) -> Button {
+  off = turn_between(voyage.place.angle, (voyage.next_mark() - voyage.place.position).angle())
+  is_steering = match voyage.helm {
+    some(:port) => off < 0.0
+    some(:starboard) => off > 0.0
+    none => off.abs() > 0.2
+  }
+
+  if is_steering { :down } else { :up }
+}
+
+pub fn sailed_well(hull: Hull) -> Voyage {
+  var voyage = Voyage.launch(hull)
+  while voyage.outcome == :afloat and voyage.ticks < 6000 { voyage.step(good_helm(voyage)) }
+  voyage
 }

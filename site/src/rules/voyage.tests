@@ -1,4 +1,4 @@
-import ./samples { hull_without, rect_in_cm }
+import ./samples { hull_without, rect_in_cm, sailed_well }
 
 // A hole in each of the first few compartments, on alternate sides.
 fn hull_with_leaks(count: Int) -> Hull {
@@ -11,23 +11,6 @@ fn hull_with_leaks(count: Int) -> Hull {
 fn held(hull: Hull, button: Button, ticks: Int) -> Voyage {
   var voyage = Voyage.launch(hull)
   for _ in 0..ticks { voyage.step(button) }
-  voyage
-}
-
-// Steers when the mark is well off the bow, and bails the rest of the time.
-fn sailed_well(hull: Hull) -> Voyage {
-  var voyage = Voyage.launch(hull)
-  while voyage.outcome == :afloat and voyage.ticks < 6000 {
-    off = turn_between(voyage.place.angle, (voyage.next_mark() - voyage.place.position).angle())
-    is_turning = if voyage.helm == :port {
-      off < 0.0
-    } else {
-      voyage.helm == :starboard and off > 0.0
-    }
-
-    voyage.step(if is_turning or (voyage.helm is none and off.abs() > 0.2) { :down } else { :up })
-  }
-
   voyage
 }
 

@@ -1,6 +1,7 @@
 // The figures about a hull, as the page shows them.
 import ./hull { Hull }
-import ./voyage { veer_of }
+import ./pond { marks }
+import ./voyage { Voyage, veer_of }
 
 pub fn percent_text(thousandths: Int) -> Text {
   if thousandths == 1000 { "100%" } else { "{thousandths / 10}.{thousandths % 10}%" }
@@ -25,4 +26,23 @@ pub fn course_report(hull: Hull) -> Text {
   if hull.is_unscratched() { return "True" }
   veer = veer_of(hull)
   if veer.abs() < 15 { "Wanders" } else if veer < 0 { "Veers left" } else { "Veers right" }
+}
+
+pub fn verdict(voyage: Voyage) -> (Text, Text) {
+  if voyage.outcome == :sunk {
+    short_of = if voyage.marks_reached == marks.size - 1 {
+      "the jetty"
+    } else {
+      "buoy {voyage.marks_reached + 1}"
+    }
+
+    return (
+      "Gone to the bottom",
+      "She sank short of {short_of}. The next one will be built in the garage.",
+    )
+  }
+
+  if voyage.hull.is_unscratched() { return ("Worth every year", "Even the ducks are impressed.") }
+  if voyage.leaks.is_empty() { return ("Home and dry", "The scrapes give her character.") }
+  ("Home and damp", "She came in {voyage.percent_full()}% full of pond, but she came in.")
 }

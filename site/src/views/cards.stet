@@ -2,9 +2,13 @@
 import icons { Icon }
 import widgets/shortcuts { KeyCaps }
 import ../game
-import ../rules/house { turn_count }
-import ../rules/wording { course_report, inspection_title, leak_report, percent_text }
+import ../records
+import ../rules/house { House, turn_count }
+import ../rules/logbook { Star }
+import ../rules/voyage { Voyage }
+import ../rules/wording { course_report, inspection_title, leak_report, percent_text, verdict }
 import ./diagrams { Damage, FloorPlan }
+import ./houses { HousePicker, Stars }
 
 pub view Briefing() {
   <section class="sheet" aria-label="Before you start">
@@ -17,6 +21,7 @@ pub view Briefing() {
       <figcaption>
         <strong>"{game.basement.house} Shipwright Lane"</strong>
         <span>"{turn_count(game.basement.house)} turns"</span>
+        <Stars count={records.best_in(game.basement.house)?.stars else 0}/>
       </figcaption>
     </figure>
     <ul class="how-to">
@@ -40,6 +45,7 @@ pub view Briefing() {
     </ul>
     <footer>
       <button class="primary" autofocus on.click={game.start_hauling()}>"Start pushing"</button>
+      <ChooseHouse/>
     </footer>
   </section>
 }
@@ -67,4 +73,50 @@ pub view Inspection() {
       <button on.click={game.start_hauling()}>"Try the basement again"</button>
     </footer>
   </section>
+}
+
+pub view Verdict(voyage: Voyage) {
+  live words = verdict(voyage)
+  live next_house = if voyage.outcome == :home { House.of(game.basement.house + 1) } else { none }
+
+  <section class="sheet" aria-label="The verdict">
+    <header><h2>{@words.0}</h2><p>{@words.1}</p></header>
+    <ul class="awards">
+      for star in Star.all {
+        <li class.earned={star.is_earned_by(voyage)}>
+          <Icon name={icons.star}/>
+          <span class="sr-only">
+            if star.is_earned_by(voyage) { "Earned: " } else { "Missed: " }
+          </span>
+          {star.label}
+        </li>
+      }
+    </ul>
+    <dl class="figures">
+      <div><dt>"Hull"</dt><dd>{percent_text(voyage.hull.thousandths_left())}</dd></div>
+      <div><dt>"Leaks"</dt><dd>{voyage.leaks.size}</dd></div>
+      <div><dt>"Time afloat"</dt><dd>"{voyage.seconds().to_fixed(1)} s"</dd></div>
+    </dl>
+    <footer>
+      if @next_house is some(house) {
+        <button class="primary" autofocus on.click={game.move_to(house)}>
+          "On to number {house}"
+        </button>
+        <button on.click={game.start_hauling()}>"Try this one again"</button>
+      } else {
+        <button class="primary" autofocus on.click={game.start_hauling()}>
+          "Try this one again"
+        </button>
+        <button on.click={game.launch()}>"Sail again"</button>
+      }
+      <ChooseHouse/>
+    </footer>
+  </section>
+}
+
+view ChooseHouse() {
+  var is_choosing = false
+
+  <button on.click={@is_choosing = true}>"Choose a house"</button>
+  if @is_choosing { <HousePicker on.close={@is_choosing = false}/> }
 }

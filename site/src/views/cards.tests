@@ -1,18 +1,44 @@
-import test_tabs { css, wait }
+import test_tabs { BrowserTab, becomes_true, css, wait }
 import ../player { doing, figures, haul_out_of_first_house, hold_space }
+import ../rules/hull { Hull }
+import ../rules/samples { good_helm }
 
 with test_tabs
 
-test "two well-timed turns get the boat out unscratched, and it stays dry on the pond" {
+// Sails a whole boat by the rules alone, and makes the same presses on the page, a frame at a time.
+fn sail_home(tab: BrowserTab) -> Voyage {
+  goals = ["buoy 1 of 3", "buoy 2 of 3", "buoy 3 of 3", "the jetty"]
+  var voyage = Voyage.launch(Hull())
+  while voyage.outcome == :afloat {
+    expect tab.texts(css(".map p")) == ["Make for {goals[voyage.marks_reached]}"]
+    pressed = good_helm(voyage)
+    if pressed == :down and voyage.helm is none { tab.key_down("space") }
+    if pressed == :up and voyage.helm is not none { tab.key_up("space") }
+    wait(100ms)
+    for _ in 0..6 { voyage.step(pressed) }
+  }
+
+  if voyage.helm is not none { tab.key_up("space") }
+  voyage
+}
+
+test "two well-timed turns get the boat out unscratched, and sailing it home earns three stars" {
   set_time_limit(120s)
   tab = haul_out_of_first_house()
   expect tab.is_visible("Not a scratch") and figures(tab) == ["100%", "0", "True"]
   tab.click("Launch her")
-  wait(3s)
   expect doing(tab) == "Sailing" and figures(tab) == ["100%", "0", "0%"]
-  expect tab.is_visible("Make for buoy 1 of 3")
-  wait(3s)
-  expect tab.is_visible("Make for buoy 2 of 3")
+  voyage = sail_home(tab)
+  expect becomes_true(2s, () => tab.is_visible("Worth every year"))
+  expect figures(tab) == ["100%", "0", "{(F64(voyage.ticks) / 60.0).to_fixed(1)} s"]
+  expect tab.count(css(".awards .earned")) == 3
+
+  tab.click("On to number 2")
+  expect tab.is_visible("2 Shipwright Lane") and tab.address() == "/?house=2"
+  tab.reload()
+  tab.click("Choose a house")
+  expect tab.texts(css(".houses small"))[..2] == ["100%", "untried"]
+  expect tab.count(css(".houses .earned")) == 3
 }
 
 test "an early turn opens four compartments, which are the four leaks on the pond" {
@@ -35,4 +61,14 @@ test "an early turn opens four compartments, which are the four leaks on the pon
   expect doing(tab) == "Bailing"
   tab.press("r")
   expect figures(tab) == ["90.2%", "4", "0%"]
+
+  // Nobody bails, so it sinks in the 1,356th tick. The key is still down when the card appears.
+  tab.key_down("space")
+  expect becomes_true(30s, () => tab.is_visible("Gone to the bottom"))
+  tab.key_repeat("space")
+  tab.key_up("space")
+  expect figures(tab) == ["90.2%", "4", "22.6 s"] and tab.count(css(".awards .earned")) == 0
+  expect not tab.is_visible("On to number 2")
+  tab.click("Try this one again")
+  expect doing(tab) == "Pushing" and figures(tab) == ["100%", "0"]
 }

@@ -1,0 +1,14 @@
+// What's kept in the browser between visits.
+import storage
+import ./rules/house { House }
+import ./rules/logbook { Logbook, Score }
+
+live saved = storage.slot("logbook", Logbook {})
+
+pub fn best_in(house: House) -> Score? { @saved.value.best.get(house) }
+
+pub fn latest_house() -> House { @saved.value.latest_house }
+
+pub fn note_score(house: House, score: Score) { @saved.change(it => it.enter(house, score)) }
+
+pub fn note_visit(house: House) { @saved.change(it => it.latest_house = house) }
