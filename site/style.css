@@ -93,6 +93,7 @@ footer > button:not(.primary):hover { background: #e3cfa4 }
   color: var(--paper);
 }
 
+.tools .my-turn { width: auto; padding: 0 18px; border-radius: 22px; background: #b8372b }
 .tools button:hover { color: var(--yellow) }
 
 /* Cards. `Camera.beside_card` keeps the boat clear of them. */

@@ -49,7 +49,7 @@ view Page() {
     <Stage/>
     match game.phase {
       :briefing => <Briefing/>
-      :hauling => <HaulingHud/>
+      :watching | :hauling => <HaulingHud/>
       :inspecting => <Inspection/>
       :sailing => if game.voyage is some(voyage) { <SailingHud voyage={voyage}/> }
       :finished => if game.voyage is some(voyage) { <Verdict voyage={voyage}/> }
@@ -62,7 +62,9 @@ view Page() {
 
 view Toolbar() {
   <div class="tools">
-    if game.is_moving {
+    if game.phase == :watching {
+      <button class="my-turn" on.click={game.start_hauling()}>"My turn"</button>
+    } else if game.is_moving {
       <button
         aria-label="Start again"
         data-tip="Start again"
@@ -71,6 +73,8 @@ view Toolbar() {
       >
         <Icon name={icons.rotate_ccw}/>
       </button>
+    }
+    if game.is_moving {
       <button aria-label="Pause" data-tip="Pause" data-tip-keys="P" on.click={game.pause()}>
         <Icon name={icons.pause}/>
       </button>

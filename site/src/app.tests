@@ -1,4 +1,4 @@
-import test_tabs { css, wait }
+import test_tabs { becomes_true, css, wait }
 import ./player { boat_on_plan, doing, figures, hold_space, open_game, picture, start_pushing }
 
 with test_tabs
@@ -107,4 +107,25 @@ test "starting again gives a whole boat, and Space then pivots it and doesn't pr
   wait(500ms)
   hold_space(tab, 1100ms)
   expect boat_on_plan(tab) == (60, 0, 315)
+}
+
+test "the recorded route plays by itself, comes out unscratched, and earns nothing" {
+  set_time_limit(120s)
+  tab = open_game("/?house=3")
+  tab.click("Watch it done")
+  hold_space(tab, 1s)
+  expect doing(tab) == "Button up" and boat_on_plan(tab) == (120, 0, 0)
+  expect becomes_true(6s, () => doing(tab) == "Button down")
+  expect becomes_true(60s, () => doing(tab) == "It does fit!")
+  expect figures(tab) == ["100%", "0"] and tab.texts(css(".map p")) == ["Garden"]
+  expect becomes_true(2s, () => tab.is_visible("Start pushing"))
+  expect boat_on_plan(tab) == (0, 0, 0) and tab.stored(:local, "logbook") is none
+}
+
+test "taking over from the recording starts from the workshop" {
+  tab = open_game()
+  tab.click("Watch it done")
+  wait(1s)
+  tab.click("My turn")
+  expect doing(tab) == "Pushing" and boat_on_plan(tab) == (0, 0, 0)
 }

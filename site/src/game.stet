@@ -13,7 +13,7 @@ import ./rules/voyage { Voyage }
 // The last moment of a haul or a voyage stays on the screen for this long before its card appears.
 const lingering_ticks = 80
 
-pub type Phase = briefing | hauling | inspecting | sailing | finished
+pub type Phase = briefing | watching | hauling | inspecting | sailing | finished
 
 pub var basement = Basement(house_in_address() else records.latest_house())
 pub var haul = Haul(@basement.plan)
@@ -24,7 +24,7 @@ pub var is_paused = false
 // This goes up whenever the boat is put back in the workshop, or launched.
 pub var scene_number = 0
 
-pub live is_moving = @phase is :hauling | :sailing
+pub live is_moving = @phase is :watching | :hauling | :sailing
 pub live is_running = @is_moving and not @is_paused
 pub live place = @voyage?.place else Placement.of(@haul.carry.pose)
 
@@ -48,6 +48,12 @@ pub fn move_to(house: House) {
 pub fn start_hauling() {
   if @phase != :briefing { put_boat_back() }
   enter(:hauling)
+}
+
+// The helpers follow the plan's recorded route by themselves.
+pub fn watch_route() {
+  put_boat_back()
+  enter(:watching)
 }
 
 pub fn launch() {
@@ -110,19 +116,37 @@ task keep_time {
 
 fn tick() {
   @last_place = @place
-  pressed = button.read()
-  if edit @voyage is some(voyage) {
-    voyage.step(pressed)
-    if voyage.outcome == :afloat { return }
-    if @ticks_lingered == 0 { records.note_score(@basement.house, Score.of(voyage)) }
-    linger_before(:finished)
-  } else {
-    @haul.step(pressed, @basement.plan)
-    if @haul.is_out { linger_before(:inspecting) }
+  match @phase {
+    :watching => follow_recording()
+    :hauling => haul_on()
+    :sailing => sail_on()
+    else => return
   }
 }
 
-fn linger_before(next: Phase) {
+fn follow_recording() {
+  if @haul.is_out {
+    return if has_lingered() { give_up() }
+  }
+
+  @haul.step(@basement.plan.route.buttons[@haul.ticks], @basement.plan)
+}
+
+fn haul_on() {
+  @haul.step(button.read(), @basement.plan)
+  if @haul.is_out and has_lingered() { enter(:inspecting) }
+}
+
+fn sail_on() {
+  edit sailing = @voyage else return
+  sailing.step(button.read())
+  if sailing.outcome == :afloat { return }
+  if @ticks_lingered == 0 { records.note_score(@basement.house, Score.of(sailing)) }
+  if has_lingered() { enter(:finished) }
+}
+
+// Counts a tick of waiting.
+fn has_lingered() -> Bool {
   @ticks_lingered += 1
-  if @ticks_lingered >= lingering_ticks { enter(next) }
+  @ticks_lingered >= lingering_ticks
 }

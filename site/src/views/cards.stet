@@ -45,6 +45,7 @@ pub view Briefing() {
     </ul>
     <footer>
       <button class="primary" autofocus on.click={game.start_hauling()}>"Start pushing"</button>
+      <button on.click={game.watch_route()}>"Watch it done"</button>
       <ChooseHouse/>
     </footer>
   </section>

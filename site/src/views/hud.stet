@@ -1,5 +1,4 @@
 // What's over the canvas while the boat is moving.
-import ../button
 import ../game
 import ../rules/haul { Haul }
 import ../rules/hull { Hull }
@@ -14,7 +13,12 @@ pub view HaulingHud() {
     <FloorPlan basement={game.basement} boat={game.place}/>
     <p>{game.basement.room_at(game.haul.carry.pose.mast()).label}</p>
   </section>
-  <Prompt words={hauling_words(game.haul)}/>
+  <Prompt
+    words={
+      if game.phase == :watching { watching_words(game.haul) } else { hauling_words(game.haul) }
+    }
+    is_held={game.haul.carry.swing is not none}
+  />
 }
 
 pub view SailingHud(voyage: Voyage) {
@@ -32,7 +36,7 @@ pub view SailingHud(voyage: Voyage) {
       }
     </p>
   </section>
-  <Prompt words={sailing_words(voyage)}/>
+  <Prompt words={sailing_words(voyage)} is_held={voyage.helm is not none}/>
 }
 
 view Gauges(hull: Hull) {
@@ -47,14 +51,19 @@ view Gauges(hull: Hull) {
 
 // This looks like the button, though a press anywhere will do. It says what's happening, and what
 // to do next.
-view Prompt(words: (Text, Text)) {
-  <p class="prompt" class.held={button.is_held}><strong>{words.0}</strong><span>{words.1}</span></p>
+view Prompt(words: (Text, Text), is_held: Bool) {
+  <p class="prompt" class.held={is_held}><strong>{words.0}</strong><span>{words.1}</span></p>
 }
 
 fn hauling_words(haul: Haul) -> (Text, Text) {
   if haul.is_out { return ("Out!", "Daylight at last") }
   if haul.carry.swing is not none { return ("Pivoting", "Let go to push") }
   (if haul.is_jammed { "Stuck" } else { "Pushing" }, "Hold to pivot")
+}
+
+fn watching_words(haul: Haul) -> (Text, Text) {
+  if haul.is_out { return ("It does fit!", "Now it’s your turn") }
+  (if haul.carry.swing is none { "Button up" } else { "Button down" }, "The recorded route")
 }
 
 fn sailing_words(voyage: Voyage) -> (Text, Text) {
