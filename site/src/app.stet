@@ -5,20 +5,18 @@ import widgets/shortcuts { Command }
 import widgets/tooltips { Tooltips }
 import ./button
 import ./game
+import ./sound
 import ./stage { Stage }
 import ./views/cards { Briefing, Inspection, Verdict }
 import ./views/hud { HaulingHud, SailingHud }
 
-type Shortcut = pause | restart
+type Shortcut = pause | restart | mute
 
-live commands: List<Command<Shortcut>> = if game.is_moving {
-  [
-    Command { id: :pause, label: "Pause", keys: "p" },
-    Command { id: :restart, label: "Start again", keys: "r" },
-  ]
-} else {
-  []
-}
+const commands: List<Command<Shortcut>> = [
+  Command { id: :pause, label: "Pause", keys: "p" },
+  Command { id: :restart, label: "Start again", keys: "r" },
+  Command { id: :mute, label: "Mute", keys: "m" },
+]
 
 var listener = shortcuts.Listener()
 
@@ -30,10 +28,11 @@ fn press_key(event: KeyEvent) {
   } else if event.key == "Escape" and game.is_running {
     event.prevent_default()
     game.pause()
-  } else if @listener.press(event, @commands) is some(shortcut) {
+  } else if @listener.press(event, commands) is some(shortcut) {
     match shortcut {
       :pause => game.pause()
-      :restart => game.start_again()
+      :restart => if game.is_moving { game.start_again() }
+      :mute => sound.toggle()
     }
   }
 }
@@ -79,6 +78,15 @@ view Toolbar() {
         <Icon name={icons.pause}/>
       </button>
     }
+    <button
+      aria-label="Mute"
+      aria-pressed={sound.is_muted}
+      data-tip="Mute"
+      data-tip-keys="M"
+      on.click={sound.toggle()}
+    >
+      <Icon name={if sound.is_muted { icons.volume_x } else { icons.volume_2 }}/>
+    </button>
   </div>
 }
 

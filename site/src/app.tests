@@ -129,3 +129,12 @@ test "taking over from the recording starts from the workshop" {
   tab.click("My turn")
   expect doing(tab) == "Pushing" and boat_on_plan(tab) == (0, 0, 0)
 }
+
+test "muting is remembered" {
+  tab = start_pushing()
+  tab.press("m")
+  tab.reload()
+  expect tab.attribute("Mute", "aria-pressed") == "true"
+  tab.click("Mute")
+  expect tab.attribute("Mute", "aria-pressed") == "false"
+}
