@@ -49,7 +49,7 @@ footer > button:not(.primary):hover { background: #e3cfa4 }
 .panel {
   padding: 10px 14px;
   border-radius: 14px;
-  background: rgb(22 16 20 / 0.82);
+  background: rgb(22 16 20 / 0.9);
   color: var(--paper);
 }
 
@@ -89,7 +89,7 @@ footer > button:not(.primary):hover { background: #e3cfa4 }
   padding: 0;
   border: 0;
   border-radius: 50%;
-  background: rgb(22 16 20 / 0.82);
+  background: rgb(22 16 20 / 0.9);
   color: var(--paper);
 }
 
@@ -112,7 +112,7 @@ footer > button:not(.primary):hover { background: #e3cfa4 }
 .sheet h1 { margin: 0; font-size: 2.7rem; line-height: 1 }
 .sheet h1 span { display: block }
 .sheet h1 small { color: #b8372b; font-size: 0.6em; font-style: italic; font-weight: 400 }
-.sheet h2 { margin: 0; font-size: 2rem; line-height: 1.1 }
+.sheet header h2 { margin: 0; font-size: 2rem; line-height: 1.1 }
 .sheet header p { margin: 8px 0 0; color: var(--faded-ink); font: italic 1.08rem var(--font-heading) }
 
 .sheet > p { margin: 0; font-size: 0.95rem; line-height: 1.35 }
@@ -158,7 +158,8 @@ footer > button:not(.primary):hover { background: #e3cfa4 }
 .houses button[aria-current="true"] { background: var(--blueprint); color: white }
 .houses strong { font: 700 1.4rem var(--font-heading) }
 .houses small { color: inherit }
-.other-house { display: grid; grid-template-columns: 1fr auto; align-items: end; gap: 8px }
+.other-house { display: grid; grid-template-columns: 1fr auto; gap: 8px }
+.other-house button { align-self: end }
 
 @media (orientation: landscape) {
   .sheet {
@@ -174,14 +175,14 @@ footer > button:not(.primary):hover { background: #e3cfa4 }
   .sheet {
     inset: auto var(--edge) var(--edge);
     max-width: 520px;
-    max-height: min(560px, 68%);
+    max-height: 68%;
     margin-inline: auto;
   }
 }
 
 @media (max-width: 700px), (max-height: 620px) {
   .sheet { gap: 10px; padding: 16px 16px 0 }
-  .sheet h1, .sheet h2 { font-size: 1.6rem }
+  .sheet h1, .sheet header h2 { font-size: 1.6rem }
   .sheet h1 span { display: inline }
   .sheet header p { margin-top: 4px; font-size: 0.95rem }
   .sheet > footer { padding-bottom: 14px }
@@ -194,4 +195,11 @@ footer > button:not(.primary):hover { background: #e3cfa4 }
   .map svg { max-height: 56px }
   .prompt { right: var(--edge); left: auto; width: min(200px, 100% - 180px); translate: 0 0 }
   .prompt.held { translate: 0 5px }
+}
+
+@media (max-height: 480px) {
+  .blueprint > .floor-plan { display: none }
+  .blueprint figcaption { margin: 0 }
+  .awards { padding-block: 8px }
+  .sheet > footer > .primary { flex-basis: 0; min-height: 42px; font-size: inherit }
 }

@@ -93,7 +93,7 @@ view Toolbar() {
 view Paused() {
   <Dialog aria-label="Paused" on.close={game.resume()}>
     <h2>"Tea break"</h2>
-    <p>"Everyone has put the boat down. It isn’t getting any smaller."</p>
+    <p>"The boat can wait. It has had plenty of practice."</p>
     <footer>
       <button on.click={game.give_up()}>"Back to the workshop"</button>
       <button class="primary" autofocus on.click={game.resume()}>"Carry on"</button>

@@ -138,3 +138,12 @@ test "muting is remembered" {
   tab.click("Mute")
   expect tab.attribute("Mute", "aria-pressed") == "false"
 }
+
+test "the briefing fits a phone either way up, with nothing to scroll to" {
+  tab = open_game()
+  (width, height) = each((390, 780), (844, 390))
+  tab.resize(width, height)
+  (advice, buttons) = (tab.bounding_box(css(".how-to")), tab.bounding_box(css(".sheet > footer")))
+  expect advice.y + advice.height <= buttons.y and buttons.y + buttons.height <= F64(height)
+  expect not tab.overflows_horizontally(css(".sheet"))
+}

@@ -56,7 +56,7 @@ fn Film.shoot(edit self, pen: Pen, screen: Screen, seconds: F64) {
     :indoors(scene) => {
       scene.advance(game.basement, game.haul, boat, seconds)
       scene.paint(pen, view, game.basement, game.haul, boat)
-      scene.paint_speech(pen, @camera.zoom)
+      scene.paint_speech(pen, @camera, screen)
     }
     :outdoors(scene) => if game.voyage is some(voyage) {
       scene.advance(voyage, boat, seconds)

@@ -7,6 +7,7 @@ import ../rules/haul { Haul }
 import ../rules/route { Pivot }
 import ../rules/vector { Placement, Vector }
 import ./boat { BoatSprite }
+import ./camera { Camera, Screen }
 import ./chalk { paint_rings, paint_route, paint_sight_line, paint_swing_arrow }
 import ./chips { Chips }
 import ./closets { paint_closets }
@@ -61,7 +62,7 @@ pub fn BasementScene.paint(
   guide = basement.plan.route.guide
   paint_earth(pen, view)
   paint_floors(pen, basement.rooms, view)
-  paint_route(pen, guide, @pivots, boat.position)
+  paint_route(pen, view, guide, @pivots, boat.position)
   paint_rings(pen, @pivots)
   @chips.paint_landed(pen)
   paint_wall_shadows(pen, @masonry)
@@ -81,6 +82,6 @@ pub fn BasementScene.paint(
   paint_swing_arrow(pen, boat, haul.carry.next_side(guide), haul.carry.swing is not none)
 }
 
-pub fn BasementScene.paint_speech(self, pen: Pen, zoom: F64) {
-  @heckler.paint(pen, @crew.builder.position, zoom)
+pub fn BasementScene.paint_speech(self, pen: Pen, camera: Camera, screen: Screen) {
+  @heckler.paint(pen, @crew.builder.position, camera, screen)
 }

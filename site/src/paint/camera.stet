@@ -21,7 +21,7 @@ pub fn Camera.beside_card(subject: Vector, span: F64, screen: Screen) -> Camera 
   covered = if screen.width > screen.height {
     Vector { x: min(470.0, screen.width * 0.56) }
   } else {
-    Vector { y: -min(560.0, screen.height * 0.68) }
+    Vector { y: -min(if screen.width <= 700.0 { 460.0 } else { 640.0 }, screen.height * 0.68) }
   }
 
   zoom = min(screen.width - covered.x, (screen.height + covered.y) * 1.2) / span

@@ -2,6 +2,7 @@
 import browser
 import math { pi }
 import ../rules/design { Side }
+import ../rules/geometry { Rect }
 import ../rules/guide { Guide }
 import ../rules/route { Pivot }
 import ../rules/vector { Placement, Vector }
@@ -13,8 +14,9 @@ const yellow = "#ffd95e"
 
 // A dotted line, a ring for each pivot, and the boat's outline as the nearest pivot should leave
 // it.
-pub fn paint_route(pen: Pen, guide: Guide, pivots: [Pivot], mast: Vector) {
+pub fn paint_route(pen: Pen, view: Rect, guide: Guide, pivots: [Pivot], mast: Vector) {
   for index in 0..guide.points.size by 12 {
+    if not view.has(guide.points[index]) { continue }
     dot = Vector.of(guide.points[index])
     disc(pen, chalk, dot.x, dot.y, 2.4)
   }

@@ -31,7 +31,7 @@ pub view Briefing() {
           <b>"Hold"</b>
           " the screen or "
           <KeyCaps keys="space"/>
-          " to pivot the way the arrow points. The yellow rings show where."
+          " to pivot, once the mast is in a yellow ring. The arrow shows which way."
         </span>
       </li>
       <li>
