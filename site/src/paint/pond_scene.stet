@@ -58,23 +58,23 @@ fn swim(edit duck: Placement, boat: Vector, seconds: F64) {
 
 pub fn PondScene.paint(self, pen: Pen, view: Rect, voyage: Voyage, boat: Placement) {
   paint_pond(pen, view, @time)
-  for index, spot in @wake {
-    age = F64(@wake.size - index) / F64(longest_wake)
-    disc(
-      pen,
-      "rgb(255 255 255 / {0.3 - 0.29 * age})",
-      spot.x,
-      spot.y,
-      24.0 - 12.0 * age + 8.0 * noise(spot.x.to_int_clamped()),
-    )
-  }
-
+  @paint_wake(pen)
   paint_marks(pen, voyage, boat.position, @time)
   for duck in @ducks { paint_duck(pen, duck) }
   @paint_onlookers(pen, voyage, boat.position)
   @paint_boat(pen, voyage, boat)
   if voyage.outcome == :afloat {
     paint_swing_arrow(pen, boat, voyage.next_side(), voyage.helm is not none, size: 1.5)
+  }
+}
+
+// The wake shows how crooked the course has been, and it settles once the voyage is over.
+fn PondScene.paint_wake(self, pen: Pen) {
+  strength = 0.3 * max(1.0 - @seconds_over / 3.0, 0.2)
+  for index, spot in @wake {
+    youth = 1.0 - F64(@wake.size - index) / F64(longest_wake)
+    radius = 12.0 + 12.0 * youth + 8.0 * noise(spot.x.to_int_clamped())
+    disc(pen, "rgb(255 255 255 / {strength * youth})", spot.x, spot.y, radius)
   }
 }
 

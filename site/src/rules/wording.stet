@@ -1,4 +1,4 @@
-// The figures about a hull, as the page shows them.
+// What the page says about a hull, and about a voyage.
 import ./hull { Hull }
 import ./pond { marks }
 import ./voyage { Voyage, veer_of }
@@ -28,6 +28,7 @@ pub fn course_report(hull: Hull) -> Text {
   if veer.abs() < 15 { "Wanders" } else if veer < 0 { "Veers left" } else { "Veers right" }
 }
 
+// A title, and a line to go under it.
 pub fn verdict(voyage: Voyage) -> (Text, Text) {
   if voyage.outcome == :sunk {
     short_of = if voyage.marks_reached == marks.size - 1 {
@@ -38,11 +39,12 @@ pub fn verdict(voyage: Voyage) -> (Text, Text) {
 
     return (
       "Gone to the bottom",
-      "She sank short of {short_of}. The next one will be built in the garage.",
+      "She sank short of {short_of}. The next boat will be built in the garage.",
     )
   }
 
   if voyage.hull.is_unscratched() { return ("Worth every year", "Even the ducks are impressed.") }
   if voyage.leaks.is_empty() { return ("Home and dry", "The scrapes give her character.") }
+  if voyage.percent_full() == 0 { return ("Home and damp", "The bucket kept up, just.") }
   ("Home and damp", "She came in {voyage.percent_full()}% full of pond, but she came in.")
 }

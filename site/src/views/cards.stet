@@ -66,7 +66,7 @@ pub view Inspection() {
       <div><dt>"Course"</dt><dd>{course_report(@hull)}</dd></div>
     </dl>
     <p>
-      "Sail round three buoys and home to the jetty. " <b>"Hold"</b> " to steer"
+      "Sail to three buoys, and then home to the jetty. " <b>"Hold"</b> " to steer"
       if @hull.leaks().is_empty() { "." } else { ", and " <b>"let go"</b> " to bail." }
     </p>
     <footer>
@@ -103,10 +103,10 @@ pub view Verdict(voyage: Voyage) {
         <button class="primary" autofocus on.click={game.move_to(house)}>
           "On to number {house}"
         </button>
-        <button on.click={game.start_hauling()}>"Try this one again"</button>
+        <button on.click={game.start_hauling()}>"Try the basement again"</button>
       } else {
         <button class="primary" autofocus on.click={game.start_hauling()}>
-          "Try this one again"
+          "Try the basement again"
         </button>
         <button on.click={game.launch()}>"Sail again"</button>
       }

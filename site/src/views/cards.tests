@@ -37,7 +37,7 @@ test "two well-timed turns get the boat out unscratched, and sailing it home ear
   expect tab.is_visible("2 Shipwright Lane") and tab.address() == "/?house=2"
   tab.reload()
   tab.click("Choose a house")
-  expect tab.texts(css(".houses small"))[..2] == ["100%", "untried"]
+  expect tab.texts(css(".houses small"))[..2] == ["100%", "no score"]
   expect tab.count(css(".houses .earned")) == 3
 }
 
@@ -69,6 +69,6 @@ test "an early turn opens four compartments, which are the four leaks on the pon
   tab.key_up("space")
   expect figures(tab) == ["90.2%", "4", "22.6 s"] and tab.count(css(".awards .earned")) == 0
   expect not tab.is_visible("On to number 2")
-  tab.click("Try this one again")
+  tab.click("Try the basement again")
   expect doing(tab) == "Pushing" and figures(tab) == ["100%", "0"]
 }

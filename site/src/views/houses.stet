@@ -30,7 +30,7 @@ pub view HousePicker(on.close) {
           <strong>{house}</strong>
           <Stars count={best?.stars else 0}/>
           <small>
-            if best is some(score) { {percent_text(score.thousandths_left)} } else { "untried" }
+            if best is some(score) { {percent_text(score.thousandths_left)} } else { "no score" }
           </small>
         </button>
       }
