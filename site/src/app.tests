@@ -147,3 +147,8 @@ test "the briefing fits a phone either way up, with nothing to scroll to" {
   expect advice.y + advice.height <= buttons.y and buttons.y + buttons.height <= F64(height)
   expect not tab.overflows_horizontally(css(".sheet"))
 }
+
+test "clicking and typing at random never breaks the page" {
+  set_time_limit(120s)
+  open_game().run_random_steps(30)
+}

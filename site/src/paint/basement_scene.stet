@@ -46,8 +46,8 @@ pub fn BasementScene.advance(
 ) {
   @sprite.update(haul.hull)
   @crew.follow(haul, boat, basement.plan.walls, seconds)
-  @chips.scatter(haul.hull.lost[@chips.count()..], boat)
-  @chips.advance(seconds)
+  @chips.scatter(haul.hull.lost[@chips.count()..], boat, basement.plan.walls)
+  @chips.advance(basement.plan.walls, seconds)
   @heckler.watch(haul, seconds)
 }
 
@@ -66,7 +66,7 @@ pub fn BasementScene.paint(
   paint_rings(pen, @pivots)
   @chips.paint_landed(pen)
   paint_wall_shadows(pen, @masonry)
-  if not haul.is_out { paint_sight_line(pen, boat) }
+  if not haul.is_out { paint_sight_line(pen, boat, basement.plan.walls) }
   @crew.paint(pen, boat, F64(haul.ticks) * 0.2)
   @sprite.paint(pen, boat)
   paint_walls(pen, @masonry)

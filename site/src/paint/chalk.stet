@@ -6,6 +6,7 @@ import ../rules/geometry { Rect }
 import ../rules/guide { Guide }
 import ../rules/route { Pivot }
 import ../rules/vector { Placement, Vector }
+import ../rules/walls { Walls }
 import ./boat { boat_outline }
 import ./pen { Pen, at, disc, fill, line, ring, stroke, trace_through }
 
@@ -44,12 +45,13 @@ pub fn paint_rings(pen: Pen, pivots: [Pivot]) {
   }
 }
 
-// A line that shows where a push would take the boat.
-pub fn paint_sight_line(pen: Pen, boat: Placement) {
+// A line that shows where a push would take the boat, as far as the first wall.
+pub fn paint_sight_line(pen: Pen, boat: Placement, walls: Walls) {
   at(pen, boat, () => {
-    for dash in 0..12 {
-      x = 20.0 + 36.0 * F64(dash)
-      line(pen, "rgb(255 217 94 / {0.9 - 0.07 * F64(dash)})", 3.0, x, 0.0, x + 24.0, 0.0)
+    for dash in 1..24 {
+      x = 20.0 * F64(dash)
+      if walls.has(boat.spot(x, 0.0).point()) { break }
+      line(pen, "rgb(255 217 94 / {1.0 - 0.035 * F64(dash)})", 3.0, x, 0.0, x + 11.0, 0.0)
     }
   })
 }

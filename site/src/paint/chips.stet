@@ -3,6 +3,7 @@ import browser
 import math { tau }
 import ../rules/design { Cell }
 import ../rules/vector { Placement, Vector }
+import ../rules/walls { Walls }
 import ./pen { Pen, line, noise }
 
 data Chip { place: Placement, velocity: Vector, is_painted: Bool }
@@ -14,9 +15,9 @@ pub fn Chips.new() -> Chips { Chips {} }
 // There's a chip for each cell that the hull has lost.
 pub fn Chips.count(self) -> Size { @chips.size }
 
-pub fn Chips.scatter(edit self, cells: [Cell], boat: Placement) {
+pub fn Chips.scatter(edit self, cells: [Cell], boat: Placement, walls: Walls) {
   for cell in cells {
-    position = boat.spot(F64(cell.ahead), F64(cell.across))
+    position = out_of_wall(boat.spot(F64(cell.ahead), F64(cell.across)), boat.position, walls)
     angle = tau * noise(@chips.size)
     @chips.push(Chip {
       place: Placement { position, angle },
@@ -26,10 +27,24 @@ pub fn Chips.scatter(edit self, cells: [Cell], boat: Placement) {
   }
 }
 
-pub fn Chips.advance(edit self, seconds: F64) {
+// A cell is lost just inside a wall, and its chip starts just outside.
+fn out_of_wall(spot: Vector, mast: Vector, walls: Walls) -> Vector {
+  List
+      .filled_by(20, step => spot + (mast - spot) * (F64(step) / 20.0))
+      .first_where(nearer => not walls.has(nearer.point()))
+    else mast
+}
+
+pub fn Chips.advance(edit self, walls: Walls, seconds: F64) {
   for edit chip in @chips {
     if chip.velocity.length() < 1.0 { continue }
-    chip.place.position += chip.velocity * seconds
+    next = chip.place.position + chip.velocity * seconds
+    if walls.has(next.point()) {
+      chip.velocity = chip.velocity * -1.0
+    } else {
+      chip.place.position = next
+    }
+
     chip.place.angle += chip.velocity.length() * seconds * 0.1
     chip.velocity = chip.velocity * (-5.0 * seconds).exp()
   }

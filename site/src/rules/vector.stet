@@ -12,9 +12,11 @@ pub fn Vector.along(angle: F64) -> Vector { Vector { x: angle.cos(), y: angle.si
 pub fn Vector.length(self) -> F64 { (@x * @x + @y * @y).sqrt() }
 pub fn Vector.angle(self) -> F64 { @y.atan2(@x) }
 
+pub fn Vector.point(self) -> Point { Point { x: from_cm(@x), y: from_cm(@y) } }
+
 // The rectangle of floor that reaches this far from here.
 pub fn Vector.surroundings(self, reach_x: F64, reach_y: F64) -> Rect {
-  Rect.around(Point { x: from_cm(@x), y: from_cm(@y) }, from_cm(reach_x), from_cm(reach_y))
+  Rect.around(@point(), from_cm(reach_x), from_cm(reach_y))
 }
 
 pub fn in_cm(length: Int) -> F64 { F64(length) / F64(cm) }
