@@ -129,7 +129,7 @@ fn follow_recording() {
     return if has_lingered() { give_up() }
   }
 
-  @haul.step(@basement.plan.route.buttons[@haul.ticks], @basement.plan)
+  @haul.follow_route(@basement.plan, @haul.ticks)
 }
 
 fn haul_on() {

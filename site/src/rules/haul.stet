@@ -1,10 +1,10 @@
 // One attempt to get the boat out of a basement.
 import ./carry { Button, Carry }
+import ./design
 import ./hull { Hull }
-import ./plan { Plan }
+import ./plan { Plan, fits }
 import ./pose { Pose }
 import ./walls { Walls }
-import ./design
 
 // After a wall has taken something, the helpers go slowly for this long.
 const strain_ticks = 14
@@ -19,6 +19,8 @@ pub type Haul {
 }
 
 pub fn Haul.new(plan: Plan) -> Haul {
+  claim result.hull.kept == design.cells and plan.walls.leave_clear(result.carry.pose.core())
+
   carry = plan.route.carries[0]
   Haul { carry, hull: Hull(), is_out: plan.garden.holds(carry.pose.extent()) }
 }
@@ -29,7 +31,22 @@ pub fn Haul.step(edit self, button: Button, plan: Plan) {
     @hull.kept == (old @hull.kept).filter(cell => not plan.walls.has(@carry.pose.place(cell)))
   }
 
+  claim if not old @is_out {
+    @hull.lost
+      == old @hull.lost + (old @hull.kept).filter(cell => plan.walls.has(@carry.pose.place(cell)))
+  }
+
   claim if old @is_out { identical(self, old self) }
+
+  // Even against a wall, a push never turns the boat, and a pivot never moves its mast.
+  claim if button == :up { @carry.pose.heading == old @carry.pose.heading }
+  claim if button == :down { @carry.pose.mast() == (old @carry.pose).mast() }
+
+  // A wall doesn't stop the boat until it reaches the middle.
+  spec unhindered = (old @carry).next(button, plan.route.guide, old @strain > 0)
+  claim if not old @is_out and plan.walls.leave_clear(unhindered.pose.core()) {
+    @carry == unhindered
+  }
 
   // However the button is pressed, the middle of the boat never goes into a wall.
   claim if plan.walls.leave_clear((old @carry.pose).core()) {
@@ -56,18 +73,42 @@ fn slide(from: Pose, to: Pose, walls: Walls) -> Pose {
   ) else from
 }
 
-// Presses the button just as the plan's route did. The page shows this with the same `step`.
+// Presses the button just as the plan's route did at this tick.
+pub fn Haul.follow_route(edit self, plan: Plan, tick: Size) {
+  require tick < plan.route.buttons.size
+  claim if is_on_route(old self, plan, tick) { is_on_route(self, plan, tick + 1) }
+
+  spec is_on_course = is_on_route(self, plan, tick) and not @is_out
+  spec next = plan.route.carries[tick + 1]
+  prove fits(next.pose, plan.walls)
+  prove if is_on_course {
+    @carry.next(plan.route.buttons[tick], plan.route.guide, false) == next
+  }
+
+  @step(plan.route.buttons[tick], plan)
+  prove if is_on_course { @carry == next }
+  prove if is_on_course { @hull.kept == design.cells }
+  prove if is_on_course { @hull.lost.is_empty() }
+}
+
+// The boat is whole, and it's either out already or just where the recording was at this tick.
+pub spec fn is_on_route(haul: Haul, plan: Plan, tick: Int) -> Bool {
+  haul.hull.kept == design.cells
+    and haul.strain == 0
+    and haul.is_out == plan.garden.holds(haul.carry.pose.extent())
+    and (haul.is_out or plan.route.carries.get(tick) == haul.carry)
+}
+
+// Follows the whole route at once, as the page does a tick at a time.
 pub fn Haul.rehearse(plan: Plan) -> Haul {
   // Every plan's recorded route gets the boat out unscratched.
   claim result.is_out and result.hull.kept == design.cells and result.hull.lost.is_empty()
 
   var haul = Haul(plan)
-  for tick, button in plan.route.buttons {
-    invariant haul.hull.kept == design.cells and haul.strain == 0
-    invariant haul.is_out or haul.carry == plan.route.carries[tick]
-    invariant haul.is_out == plan.garden.holds(haul.carry.pose.extent())
+  for tick in 0..plan.route.buttons.size {
+    invariant is_on_route(haul, plan, tick)
 
-    haul.step(button, plan)
+    haul.follow_route(plan, tick)
   }
 
   haul
