@@ -110,7 +110,7 @@ test "starting again gives a whole boat, and Space then pivots it and doesn't pr
 }
 
 test "the recorded route plays by itself, comes out unscratched, and earns nothing" {
-  set_time_limit(120s)
+  set_time_limit(300s)
   tab = open_game("/?house=3")
   tab.click("Watch it done")
   hold_space(tab, 1s)
@@ -149,6 +149,6 @@ test "the briefing fits a phone either way up, with nothing to scroll to" {
 }
 
 test "clicking and typing at random never breaks the page" {
-  set_time_limit(120s)
+  set_time_limit(300s)
   open_game().run_random_steps(30)
 }

@@ -1,5 +1,5 @@
 // Steps and questions that the page tests share.
-import test_tabs { BrowserTab, becomes_true, css, open_tab, wait }
+import test_tabs { BrowserTab, TestColor, becomes_true, css, open_tab, wait }
 
 pub const picture = css("canvas")
 
@@ -42,4 +42,16 @@ pub fn haul_out_of_first_house(second_turn_after: Duration = 5300ms) -> BrowserT
   hold_space(tab, 2100ms)
   expect becomes_true(30s, () => tab.is_visible("Launch her"))
   tab
+}
+
+pub type Stuff = yellow_chalk | wood | water | plaster | earth | other
+
+// What the canvas shows at a pixel, judged by its color.
+pub fn stuff_at(tab: BrowserTab, x: F64, y: F64) -> Stuff {
+  TestColor { r, g, b, .. } = tab.color_at(picture, x, y)
+  if (r, g, b) == (0xef, 0xe2, 0xc6) { return :plaster }
+  if r > 245 and g > 205 and b < 110 { return :yellow_chalk }
+  if r < 70 and g < 60 and b < 60 { return :earth }
+  if r > b + 60 and g > b + 20 { return :wood }
+  if b > r + 40 { :water } else { :other }
 }

@@ -1,17 +1,7 @@
-import test_tabs { BrowserTab, TestColor, css, wait }
-import ./player { open_game, picture, start_pushing }
+import test_tabs { css, wait }
+import ./player { open_game, start_pushing, stuff_at }
 
 with test_tabs
-
-type Stuff = wood | water | plaster | earth | other
-
-fn stuff_at(tab: BrowserTab, x: F64, y: F64) -> Stuff {
-  TestColor { r, g, b, .. } = tab.color_at(picture, x, y)
-  if (r, g, b) == (0xef, 0xe2, 0xc6) { return :plaster }
-  if r < 70 and g < 60 and b < 60 { return :earth }
-  if r > b + 60 and g > b + 20 { return :wood }
-  if b > r + 40 { :water } else { :other }
-}
 
 test "the picture shows what a wall has taken, and which compartments are breached" {
   tab = start_pushing()
@@ -40,4 +30,16 @@ test "the floor plan shows the first house's route, and its first doorway" {
   // The opening is the boat's 112 cm, with 36 cm to spare on each side.
   jambs = "M432 -128H454V-92H432ZM432 92H454V128H432Z"
   expect (tab.attribute(css(".blocks"), "d") else "").starts_with(jambs)
+}
+
+test "the first ring is where the route turns, and the arrow points to the side that it turns to" {
+  tab = start_pushing()
+  tab.resize(1280, 880)
+  tab.press("r")
+  tab.key_down("space")
+  wait(100ms)
+  (x, y) = (530.0, 440.0)
+  expect stuff_at(tab, x + 660.0, y + 19.0) == :yellow_chalk
+  expect stuff_at(tab, x + 143.0, y - 44.0) == :yellow_chalk
+  expect stuff_at(tab, x + 143.0, y + 44.0) != :yellow_chalk
 }

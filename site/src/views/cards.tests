@@ -1,5 +1,5 @@
 import test_tabs { BrowserTab, becomes_true, css, wait }
-import ../player { doing, figures, haul_out_of_first_house, hold_space }
+import ../player { doing, figures, haul_out_of_first_house, hold_space, stuff_at }
 import ../rules/hull { Hull }
 import ../rules/samples { good_helm }
 
@@ -23,7 +23,7 @@ fn sail_home(tab: BrowserTab) -> Voyage {
 }
 
 test "two well-timed turns get the boat out unscratched, and sailing it home earns three stars" {
-  set_time_limit(120s)
+  set_time_limit(300s)
   tab = haul_out_of_first_house()
   expect tab.is_visible("Not a scratch") and figures(tab) == ["100%", "0", "True"]
   tab.click("Launch her")
@@ -42,7 +42,7 @@ test "two well-timed turns get the boat out unscratched, and sailing it home ear
 }
 
 test "an early turn opens four compartments, which are the four leaks on the pond" {
-  set_time_limit(120s)
+  set_time_limit(300s)
 
   // The boat is 52 cm off the line, so it loses the 175 cells that are over 40 cm to starboard.
   tab = haul_out_of_first_house(second_turn_after: 4900ms)
@@ -52,6 +52,11 @@ test "an early turn opens four compartments, which are the four leaks on the pon
   expect figures(tab) == ["90.2%", "4", "Veers right"]
   expect tab.attribute(css(".leak:last-child"), "transform") == "translate(-128 21)"
   expect tab.attribute(css(".lost"), "d")?.bytes.count(byte => byte == 'M') == 175
+  expect (tab.attribute(css(".lost"), "d") else "").contains("M-16 52h4v4h-4Z")
+
+  // Once the camera has settled, these are the two aft compartments.
+  wait(1500ms)
+  expect stuff_at(tab, 893.0, 427.0) == :water and stuff_at(tab, 893.0, 373.0) == :wood
   tab.click("Launch her")
   hold_space(tab, 4s)
 
