@@ -39,12 +39,31 @@ footer > button:not(.primary):hover { background: #e3cfa4 }
 
 .figures { display: flex; gap: 4px 20px; margin: 0 }
 .figures > div { display: block }
-.figures dt { color: inherit; font-size: 0.72rem; letter-spacing: 0.08em; text-transform: uppercase; opacity: 0.8 }
-.figures dd { margin: 0; font-size: 1.35rem; font-weight: 700; font-variant-numeric: tabular-nums; line-height: 1.2 }
+
+.figures dt {
+  color: inherit;
+  font-size: 0.72rem;
+  letter-spacing: 0.08em;
+  text-transform: uppercase;
+  opacity: 0.8;
+}
+
+.figures dd {
+  margin: 0;
+  font-size: 1.35rem;
+  font-weight: 700;
+  font-variant-numeric: tabular-nums;
+  line-height: 1.2;
+}
 
 /* What's over the canvas during play. Presses go through it to the canvas. */
 
-.panel, .prompt { position: absolute; pointer-events: none; user-select: none; -webkit-user-select: none }
+.panel, .prompt {
+  position: absolute;
+  pointer-events: none;
+  user-select: none;
+  -webkit-user-select: none;
+}
 
 .panel {
   padding: 10px 14px;
@@ -58,7 +77,14 @@ footer > button:not(.primary):hover { background: #e3cfa4 }
 .map svg { max-height: 100px }
 .map p { margin: 4px 0 0; font-size: 0.85rem; text-align: center }
 
-.water { height: 12px; margin: 6px 0; overflow: hidden; border-radius: 6px; background: rgb(255 255 255 / 0.2) }
+.water {
+  height: 12px;
+  margin: 6px 0;
+  overflow: hidden;
+  border-radius: 6px;
+  background: rgb(255 255 255 / 0.2);
+}
+
 .water div { height: 100%; background: #56b4f5 }
 .water.high div { background: #ff7a63 }
 
@@ -113,7 +139,12 @@ footer > button:not(.primary):hover { background: #e3cfa4 }
 .sheet h1 span { display: block }
 .sheet h1 small { color: #b8372b; font-size: 0.6em; font-style: italic; font-weight: 400 }
 .sheet header h2 { margin: 0; font-size: 2rem; line-height: 1.1 }
-.sheet header p { margin: 8px 0 0; color: var(--faded-ink); font: italic 1.08rem var(--font-heading) }
+
+.sheet header p {
+  margin: 8px 0 0;
+  color: var(--faded-ink);
+  font: italic 1.08rem var(--font-heading);
+}
 
 .sheet > p { margin: 0; font-size: 0.95rem; line-height: 1.35 }
 .sheet .figures { justify-content: space-between }
@@ -131,12 +162,36 @@ footer > button:not(.primary):hover { background: #e3cfa4 }
 .sheet > footer > button { flex: 1; min-height: 42px; white-space: nowrap }
 .sheet > footer > .primary { flex-basis: 100%; min-height: 50px; font-size: 1.1rem }
 
-.blueprint { margin: 0; padding: 12px 14px; border-radius: 10px; background: var(--blueprint); color: #dcebff }
+.blueprint {
+  margin: 0;
+  padding: 12px 14px;
+  border-radius: 10px;
+  background: var(--blueprint);
+  color: #dcebff;
+}
+
 .blueprint > svg { height: 130px }
 .blueprint figcaption strong { flex: 1 }
-.blueprint figcaption { display: flex; justify-content: space-between; gap: 12px; margin-top: 6px; color: inherit; font-size: 0.9rem }
 
-.how-to { display: grid; gap: 9px; margin: 0; padding: 0; font-size: 0.95rem; line-height: 1.35; list-style: none }
+.blueprint figcaption {
+  display: flex;
+  justify-content: space-between;
+  gap: 12px;
+  margin-top: 6px;
+  color: inherit;
+  font-size: 0.9rem;
+}
+
+.how-to {
+  display: grid;
+  gap: 9px;
+  margin: 0;
+  padding: 0;
+  font-size: 0.95rem;
+  line-height: 1.35;
+  list-style: none;
+}
+
 .how-to li { display: grid; grid-template-columns: 22px 1fr; gap: 10px; margin: 0 }
 .how-to svg { width: 20px; height: 20px; color: #b8372b }
 
@@ -147,13 +202,32 @@ footer > button:not(.primary):hover { background: #e3cfa4 }
 .stars .earned { opacity: 1 }
 .earned svg { fill: var(--yellow) }
 
-.awards { display: grid; grid-template-columns: repeat(3, 1fr); margin: 0; padding: 18px 8px; border-radius: 10px; background: var(--blueprint); color: #a9c1e0; list-style: none }
+.awards {
+  display: grid;
+  grid-template-columns: repeat(3, 1fr);
+  margin: 0;
+  padding: 18px 8px;
+  border-radius: 10px;
+  background: var(--blueprint);
+  color: #a9c1e0;
+  list-style: none;
+}
+
 .awards li { display: grid; justify-items: center; gap: 6px; margin: 0; font-size: 0.9rem }
 .awards svg { width: 54px; height: 54px; stroke-width: 1 }
 .awards .earned { color: var(--yellow); font-weight: 700 }
 
 .houses { display: grid; grid-template-columns: repeat(4, 1fr); gap: 8px }
-.houses button { display: grid; justify-items: center; gap: 2px; padding: 8px 0; border-radius: 10px; background: #ecdcba }
+
+.houses button {
+  display: grid;
+  justify-items: center;
+  gap: 2px;
+  padding: 8px 0;
+  border-radius: 10px;
+  background: #ecdcba;
+}
+
 .houses button:hover { background: #e3cfa4 }
 .houses button[aria-current="true"] { background: var(--blueprint); color: white }
 .houses strong { font: 700 1.4rem var(--font-heading) }

@@ -23,11 +23,7 @@ pub view FloorPlan(basement: Basement, boat: Placement) {
     <path class="garden" d={path_of_rects([basement.plan.garden])}/>
     <path class="blocks" d={@blocks}/>
     <polyline class="route" points={@route}/>
-    <polygon
-      class="boat"
-      points={hull_points}
-      transform="translate({boat.position.x.round()} {boat.position.y.round()}) rotate({boat.angle.to_degrees().round()})"
-    />
+    <polygon class="boat" points={hull_points} transform={transform_to(boat)}/>
   </svg>
 }
 
@@ -54,6 +50,11 @@ const frames = "M-160 0H160"
       "M{bay.ends_at} {-reach}V{reach}"
     })
     .join("")
+
+fn transform_to(place: Placement) -> Text {
+  (x, y) = (place.position.x.round(), place.position.y.round())
+  "translate({x} {y}) rotate({place.angle.to_degrees().round()})"
+}
 
 fn points_of(points: [Vector]) -> Text {
   points.map(point => "{point.x.to_fixed(1)},{point.y.to_fixed(1)}").join(" ")
