@@ -1,5 +1,5 @@
-import test_tabs { css, wait }
-import ./player { open_game, start_pushing, stuff_at }
+import test_tabs { TestColor, css, wait }
+import ./player { open_game, picture, start_pushing, stuff_at }
 
 with test_tabs
 
@@ -14,6 +14,12 @@ test "the picture shows what a wall has taken, and which compartments are breach
   expect stuff_at(tab, x - 14.0, y + 23.0) == :water
   expect stuff_at(tab, x + 32.0, y + 23.0) == :plaster
   expect stuff_at(tab, x + 70.0, y + 23.0) == :earth
+
+  // The tint ends at the bulkhead that's 32 cm behind the mast, on both sides of the keel.
+  for across in [-27.0, 27.0] {
+    expect stuff_at(tab, x - 37.0, y + across) == :wood
+    expect stuff_at(tab, x - 27.0, y + across) == :water
+  }
 
   // After a restart the camera starts on the boat, and the boat is whole.
   tab.press("r")
@@ -42,4 +48,33 @@ test "the first ring is where the route turns, and the arrow points to the side 
   expect stuff_at(tab, x + 660.0, y + 19.0) == :yellow_chalk
   expect stuff_at(tab, x + 143.0, y - 44.0) == :yellow_chalk
   expect stuff_at(tab, x + 143.0, y + 44.0) != :yellow_chalk
+}
+
+test "the picture has the four bulkheads where the rules have them" {
+  tab = open_game()
+
+  // Once the camera has settled, each pixel is a centimeter, and the mast is at (780, 440).
+  tab.resize(1090, 880)
+  wait(2s)
+  var bulkheads = List<Int>()
+  for ahead in -144..=144 by 8 {
+    TestColor { r, g, b, .. } = tab.color_at(picture, 780.0 + F64(ahead), 450.0)
+    if (r, g, b) == (0x8a, 0x4d, 0x20) { bulkheads.push(ahead) }
+  }
+
+  expect bulkheads == [-96, -32, 32, 96]
+}
+
+test "the damage diagram has those bulkheads too, and a drop in each breached compartment" {
+  tab = start_pushing()
+  expect tab.attribute(css(".frames"), "d")
+    == "M-160 0H160M-96 -51V51M-32 -56V56M32 -54V54M96 -39V39M160 0V0"
+  wait(11s)
+  drops = List.filled_by(6, i => {
+    tab.attribute(css(".leak:nth-last-child({i + 1})"), "transform") else "missing"
+  })
+
+  for place in ["0 -21", "0 21", "64 -21", "64 21", "112 -21", "112 21"] {
+    expect drops.has("translate({place})")
+  }
 }

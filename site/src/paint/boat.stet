@@ -134,7 +134,8 @@ fn tint(pen: Pen, compartment: Compartment) {
   trace_through(pen, inside_outline)
   pen.clip()
   top = if compartment.side == :port { -reach_y } else { 0.0 }
-  box(pen, "rgb(30 120 215 / 0.62)", F64(compartment.bay.ends_at) - 64.0, top, 64.0, reach_y)
+  (from, to) = (F64(compartment.bay.starts_at), F64(compartment.bay.ends_at))
+  box(pen, "rgb(30 120 215 / 0.62)", from, top, to - from, reach_y)
   pen.restore()
 }
 

@@ -15,12 +15,17 @@ pub type Across = Int where -half_beam <= it <= half_beam
 
 pub type Side = port | starboard
 
-pub table Bay | label: Str | ends_at: Int {
-  stern       | "stern"    | -96
-  aft         | "aft"      | -32
-  midships    | "midships" | 32
-  forward     | "forward"  | 96
-  bow         | "bow"      | 160
+pub table Bay | label: Str | starts_at: Int | ends_at: Int {
+  stern       | "stern"    | -160           | -96
+  aft         | "aft"      | -96            | -32
+  midships    | "midships" | -32            | 32
+  forward     | "forward"  | 32             | 96
+  bow         | "bow"      | 96             | 160
+}
+
+// Four bulkheads divide the boat's length into five equal bays, from the stern to the bow.
+claim every bay: Bay {
+  bay.starts_at == -160 + 64 * Int(bay) and bay.ends_at == bay.starts_at + 64
 }
 
 // The keel and four bulkheads divide the inside into ten watertight compartments.
@@ -34,6 +39,22 @@ pub data Cell { ahead: Ahead, across: Across, compartment: Compartment? }
 pub fn Cell.side(self) -> Side { side_of(@across) }
 
 pub const cells: List<Cell> = lay_out_cells()
+
+// There are 1,802 cells, and no two are in the same place.
+claim cells.size == 1802
+
+claim every at in 1..cells.size {
+  (cells[at - 1].ahead, cells[at - 1].across) < (cells[at].ahead, cells[at].across)
+}
+
+// All of a compartment's cell is between that bay's bulkheads, and on that side of the keel.
+claim every cell in cells {
+  if cell.compartment is some(Compartment { side, bay }) {
+    bay.starts_at <= cell.ahead - 2
+      and cell.ahead + 2 <= bay.ends_at
+      and if side == :port { cell.across + 2 <= 0 } else { 0 <= cell.across - 2 }
+  }
+}
 
 // The outermost cell on each side, all the way from the stern to the bow.
 pub const gunwale: List<Cell> =

@@ -22,3 +22,13 @@ test "two cells of planking lie between the outside and a compartment" {
   expect cell_at(-154, -2) is some(Cell { compartment: none, .. })
   expect cell_at(-150, -2)?.compartment == Compartment { side: :port, bay: :stern }
 }
+
+test "the planking is just the cells that are within 8 cm of the outside" {
+  places = Set.of(cells.map(cell => (Int(cell.ahead), Int(cell.across))))
+  for cell in cells {
+    is_near_outside = [(8, 0), (-8, 0), (0, 8), (0, -8)].any(
+      ((ahead, across)) => not places.has((cell.ahead + ahead, cell.across + across))
+    )
+    expect (cell.compartment is none) == is_near_outside
+  }
+}

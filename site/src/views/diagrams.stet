@@ -34,7 +34,7 @@ pub view Damage(hull: Hull) {
     <path class="lost" d={path_of_losses(hull)}/>
     <polygon class="as-built" points={hull_points}/>
     for i, leak in hull.leaks() key i {
-      x = leak.compartment.bay.ends_at - if leak.compartment.bay == :bow { 48 } else { 32 }
+      x = leak.compartment.bay.starts_at + if leak.compartment.bay == :bow { 16 } else { 32 }
       y = if leak.compartment.side == :port { -21 } else { 21 }
       <path class="leak" transform="translate({x} {y})" d="M0-16C14 0 12 13 0 13S-14 0 0-16Z"/>
     }
