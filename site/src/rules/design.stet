@@ -36,7 +36,11 @@ pub fn Compartment.name(self) -> Text { "{@side.name} {@bay.label}" }
 // A cell that's in no compartment is planking.
 pub data Cell { ahead: Ahead, across: Across, compartment: Compartment? }
 
-pub fn Cell.side(self) -> Side { side_of(@across) }
+pub fn Cell.side(self) -> Side {
+  claim (result == :port) == (@across < 0)
+
+  side_of(@across)
+}
 
 pub const cells: List<Cell> = lay_out_cells()
 

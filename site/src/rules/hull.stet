@@ -9,8 +9,12 @@ pub type Hull { pub readonly kept: List<Cell>, pub readonly lost: List<Cell> }
   claim every method {
     @kept.size <= old @kept.size and every cell in @kept { (old @kept).has(cell) }
   }
-  // Every cell is accounted for.
+  // Every cell that the boat was built with is either kept or lost, and there are no others.
   claim @kept.size + @lost.size == design.cells.size
+  claim every cell: Cell {
+    design.cells.has(cell) == (@kept.has(cell) or @lost.has(cell))
+  }
+  claim every cell in @lost { not @kept.has(cell) }
 
 // The water comes in at `hole`, which is where the compartment was first opened.
 pub data Leak { compartment: Compartment, hole: Cell }
@@ -40,10 +44,19 @@ pub fn Hull.shave(edit self, pose: Pose, walls: Walls) {
   @lost.extend(shaved)
 }
 
-pub fn Hull.is_unscratched(self) -> Bool { @lost.is_empty() }
+pub fn Hull.is_unscratched(self) -> Bool {
+  claim result == every cell in design.cells { @kept.has(cell) }
+
+  prove if @lost.first() is some(cell) { design.cells.has(cell) and not @kept.has(cell) }
+  @lost.is_empty()
+}
 
 // This is rounded down, so that only an unscratched hull has all 1,000.
-pub fn Hull.thousandths_left(self) -> Int { @kept.size * 1000 / design.cells.size }
+pub fn Hull.thousandths_left(self) -> Int {
+  claim 0 <= result <= 1000 and (result == 1000) == @is_unscratched()
+
+  @kept.size * 1000 / design.cells.size
+}
 
 pub fn Hull.lost_from(self, side: Side) -> Size { @lost.count(cell => cell.side() == side) }
 
@@ -53,6 +66,12 @@ pub fn Hull.leaks(self) -> List<Leak> {
   claim every compartment: Compartment {
     result.count(leak => leak.compartment == compartment)
       == if @lost.any(cell => cell.compartment == compartment) { 1 } else { 0 }
+  }
+
+  // So a compartment leaks just when some of what was built there is no longer on the boat.
+  claim every compartment: Compartment {
+    result.any(leak => leak.compartment == compartment)
+      == any cell in design.cells { cell.compartment == compartment and not @kept.has(cell) }
   }
 
   claim every leak in result {
