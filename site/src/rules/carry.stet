@@ -2,7 +2,7 @@
 import ./design { Side }
 import ./geometry { cm }
 import ./guide { Guide }
-import ./pose { Pose }
+import ./pose { Pose, is_ahead_of, is_turned_from }
 
 pub const ticks_a_second = 60
 
@@ -27,6 +27,18 @@ pub fn Carry.next(self, button: Button, guide: Guide, is_straining: Bool) -> Car
     result.pose.mast() == @pose.mast() and result.swing is not none
   }
 
+  // A push goes 2 cm straight ahead, or a third of that.
+  claim if button == :up {
+    is_ahead_of(result.pose, @pose, if is_straining { 666 } else { 2000 })
+  }
+
+  // A pivot turns by up to three quarters of a degree, to the side that the arrow showed.
+  claim if result.swing is some(swing) {
+    swing.toward == @next_side(guide) and any angle in 1..=3 {
+      is_turned_from(result.pose, @pose, if swing.toward == :port { -angle } else { angle })
+    }
+  }
+
   if button == :up {
     return Carry { pose: @pose.moved(if is_straining { straining_stride } else { stride }) }
   }
@@ -41,6 +53,8 @@ pub fn Carry.next(self, button: Button, guide: Guide, is_straining: Bool) -> Car
 
 // The side that the bow is swinging to, or would swing to if the button went down now.
 pub fn Carry.next_side(self, guide: Guide) -> Side {
+  claim if @swing is some(swing) { result == swing.toward }
+
   @swing?.toward else guide.side_to_swing(@pose)
 }
 

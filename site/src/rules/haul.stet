@@ -1,6 +1,7 @@
 // One attempt to get the boat out of a basement.
 import ./carry { Button, Carry }
 import ./design
+import ./geometry { Point, Rect, cm }
 import ./hull { Hull }
 import ./plan { Plan, fits }
 import ./pose { Pose }
@@ -51,6 +52,24 @@ pub fn Haul.step(edit self, button: Button, plan: Plan) {
   // However the button is pressed, the middle of the boat never goes into a wall.
   claim if plan.walls.leave_clear((old @carry.pose).core()) {
     plan.walls.leave_clear(@carry.pose.core())
+  }
+
+  // Even then, the mast goes only where the push would have taken it, or along one axis of that.
+  claim @carry.pose.x == old @carry.pose.x or @carry.pose.x == unhindered.pose.x
+  claim @carry.pose.y == old @carry.pose.y or @carry.pose.y == unhindered.pose.y
+
+  // So it can't leap a wall. It goes at most 2 cm along each axis, and only over floor.
+  spec was = (old @carry.pose).mast()
+  claim (@carry.pose.x - was.x).abs() <= 2 * cm and (@carry.pose.y - was.y).abs() <= 2 * cm
+  claim if plan.walls.leave_clear((old @carry.pose).core()) {
+    every point: Point {
+      if Rect.between(was, @carry.pose.mast()).has(point) { not plan.walls.has(point) }
+    }
+  }
+
+  // The helpers are only slowed by a wall that has just taken something.
+  claim if not old @is_out {
+    @strain == if @hull.lost.size > old @hull.lost.size { 14 } else { max(old @strain - 1, 0) }
   }
 
   if @is_out { return }

@@ -44,3 +44,14 @@ test "a jammed boat can still be pivoted free" {
   expect not haul.is_jammed and haul.carry.pose.y < 170 * cm
   expect not haul.hull.kept.is_empty()
 }
+
+test "a boat that's pushed at a wall on the slant slides along it, and stays on its own side" {
+  // At 60 degrees, the mast meets the hall's side 104 cm along it. The jamb is 300 cm along.
+  sliding = haul_with([(:down, 86), (:up, 400)])
+  expect sliding.is_jammed and 120 * cm < sliding.carry.pose.x < 270 * cm
+  expect 179 * cm < sliding.carry.pose.y <= 180 * cm
+
+  cornered = haul_with([(:down, 86), (:up, 1200)])
+  expect 279 * cm <= cornered.carry.pose.x < 280 * cm and not cornered.is_out
+  expect cornered.carry.pose.y == sliding.carry.pose.y
+}

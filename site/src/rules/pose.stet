@@ -11,16 +11,26 @@ const full_circle = 360 * degree
 type Share = Int where -cm <= it <= cm
 
 pub type Heading { pub readonly angle: Int, pub readonly cos: Share, pub readonly sin: Share }
+  // Turning doesn't stretch or shrink the boat, apart from rounding.
+  claim 0 <= @angle < full_circle and is_one_cm_long(@cos, @sin)
+
+spec fn is_one_cm_long(x: Int, y: Int) -> Bool { 999 * 999 <= x * x + y * y <= 1001 * 1001 }
 
 pub fn Heading.new(any_angle: Int) -> Heading {
+  claim result.angle == any_angle.floor_mod(full_circle)
+
   angle = any_angle.floor_mod(full_circle)
-  radians = F64(angle) * tau / F64(full_circle)
-  Heading { angle, cos: share_of(radians.cos()), sin: share_of(radians.sin()) }
+  prove every each in 0..full_circle { is_one_cm_long(cos_of(each), sin_of(each)) }
+  Heading { angle, cos: cos_of(angle), sin: sin_of(angle) }
 }
+
+fn cos_of(angle: Int) -> Share { share_of(radians_of(angle).cos()) }
+fn sin_of(angle: Int) -> Share { share_of(radians_of(angle).sin()) }
+fn radians_of(angle: Int) -> F64 { F64(angle) * tau / F64(full_circle) }
 
 fn share_of(ratio: F64) -> Share { (ratio * F64(cm)).round().to_int_clamped(-cm, cm) }
 
-pub fn Heading.radians(self) -> F64 { F64(@angle) * tau / F64(full_circle) }
+pub fn Heading.radians(self) -> F64 { radians_of(@angle) }
 
 // Ten kilometers each way is far more than any basement needs.
 type Coordinate = Int where -1_000_000 * cm <= it <= 1_000_000 * cm
@@ -45,11 +55,27 @@ pub fn Pose.extent(self) -> Rect {
   Rect.around(@mast(), half_length * cos + half_beam * sin, half_length * sin + half_beam * cos)
 }
 
+// One pose is some distance straight ahead of another, to the nearest unit on each axis.
+pub spec fn is_ahead_of(to: Pose, from: Pose, distance: Int) -> Bool {
+  to.heading == from.heading
+    and ((to.x - from.x) * cm - distance * from.heading.cos).abs() < cm
+    and ((to.y - from.y) * cm - distance * from.heading.sin).abs() < cm
+}
+
+// One pose is another that has been turned clockwise on the spot.
+pub spec fn is_turned_from(to: Pose, from: Pose, angle: Int) -> Bool {
+  to.mast() == from.mast() and to.heading.angle == (from.heading.angle + angle).floor_mod(1440)
+}
+
 pub fn Pose.moved(self, distance: Int) -> Pose {
+  claim is_ahead_of(result, self, distance)
+
   Pose { ..self, x: @x + distance * @heading.cos / cm, y: @y + distance * @heading.sin / cm }
 }
 
 pub fn Pose.turned(self, angle: Int) -> Pose {
+  claim is_turned_from(result, self, angle)
+
   Pose { ..self, heading: Heading(@heading.angle + angle) }
 }
 

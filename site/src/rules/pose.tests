@@ -1,3 +1,6 @@
+import ./design
+import ./vector { Placement, Vector }
+
 const facing_east = Pose { x: 500 * cm, y: 200 * cm, heading: Heading(0) }
 const starboard_bow = Cell { ahead: 100, across: 30, compartment: none }
 
@@ -20,4 +23,16 @@ test "starboard is on the right, looking forward" {
   south = Point { x: 500 * cm, y: 260 * cm }
   expect facing_east.offset_of(south) == 60 * cm
   expect facing_east.turned(180 * degree).offset_of(south) == -60 * cm
+}
+
+test "at every angle, the rules and the picture put a cell within 2 mm of each other" {
+  for angle in 0..360 * degree {
+    pose = facing_east.turned(angle)
+    drawn = Placement.of(pose)
+    expect (drawn.angle.to_degrees() - F64(angle) / 4.0).abs() < 1e-9
+    for cell in design.gunwale {
+      gap = Vector.of(pose.place(cell)) - drawn.spot(F64(cell.ahead), F64(cell.across))
+      expect gap.length() < 0.2
+    }
+  }
 }
