@@ -60,6 +60,13 @@ claim every cell in cells {
   }
 }
 
+// The middle of the boat is the 80 cells that are within 20 cm of the mast.
+pub spec fn is_in_middle(cell: Cell) -> Bool {
+  cell.ahead * cell.ahead + cell.across * cell.across < 20 * 20
+}
+
+claim cells.count(is_in_middle) == 80
+
 // The outermost cell on each side, all the way from the stern to the bow.
 pub const gunwale: List<Cell> =
   cells.filter(cell => not is_inside(cell.ahead, cell.across.abs() + cell_size))

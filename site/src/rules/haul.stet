@@ -1,10 +1,10 @@
 // One attempt to get the boat out of a basement.
 import ./carry { Button, Carry }
-import ./design
+import ./design { is_in_middle }
 import ./geometry { Point, Rect, cm }
 import ./hull { Hull }
 import ./plan { Plan, fits }
-import ./pose { Pose }
+import ./pose { Pose, core_has_middle }
 import ./walls { Walls }
 
 // After a wall has taken something, the helpers go slowly for this long.
@@ -18,9 +18,20 @@ pub type Haul {
   pub readonly is_jammed: Bool = false,
   pub readonly is_out: Bool = false,
 }
+  // Nothing that's done to a haul puts a cell back.
+  claim every method {
+    every cell in @hull.kept { (old @hull.kept).has(cell) }
+  }
+
+// What's true of a haul that began in this plan, however the button has been pressed since.
+pub spec fn is_in(haul: Haul, plan: Plan) -> Bool {
+  plan.walls.leave_clear(haul.carry.pose.core())
+    and haul.hull.kept.count(is_in_middle) == 80
+    and haul.is_out == plan.garden.holds(haul.carry.pose.extent())
+}
 
 pub fn Haul.new(plan: Plan) -> Haul {
-  claim result.hull.kept == design.cells and plan.walls.leave_clear(result.carry.pose.core())
+  claim result.hull.kept == design.cells and is_in(result, plan)
 
   carry = plan.route.carries[0]
   Haul { carry, hull: Hull(), is_out: plan.garden.holds(carry.pose.extent()) }
@@ -67,6 +78,9 @@ pub fn Haul.step(edit self, button: Button, plan: Plan) {
     }
   }
 
+  // The middle is never shaved, so there's always something left to launch.
+  claim if is_in(old self, plan) { is_in(self, plan) }
+
   // The helpers are only slowed by a wall that has just taken something.
   claim if not old @is_out {
     @strain == if @hull.lost.size > old @hull.lost.size { 14 } else { max(old @strain - 1, 0) }
@@ -76,6 +90,12 @@ pub fn Haul.step(edit self, button: Button, plan: Plan) {
   wanted = @carry.next(button, plan.route.guide, @strain > 0)
   @carry = Carry { ..wanted, pose: slide(@carry.pose, wanted.pose, plan.walls) }
   @is_jammed = @carry.pose != wanted.pose
+
+  prove every cell in @hull.kept {
+    if is_in_middle(cell) { @carry.pose.core().has(@carry.pose.place(cell)) }
+  } by {
+    core_has_middle(@carry.pose, cell)
+  }
 
   lost_before = @hull.lost.size
   @hull.shave(@carry.pose, plan.walls)

@@ -55,3 +55,10 @@ test "a boat that's pushed at a wall on the slant slides along it, and stays on 
   expect 279 * cm <= cornered.carry.pose.x < 280 * cm and not cornered.is_out
   expect cornered.carry.pose.y == sliding.carry.pose.y
 }
+
+test "a boat that's spun against a wall loses nearly everything, but keeps its middle" {
+  haul = haul_with([(:down, 126), (:up, 600), (:down, 1500)])
+  middle = design.cells.filter(cell => F64(cell.ahead).hypot(F64(cell.across)) < 20.0)
+  expect middle.size == 80 and middle.all(cell => haul.hull.kept.has(cell))
+  expect haul.hull.kept.size < 90
+}

@@ -1,6 +1,6 @@
 // Where the boat is, and which way it points.
 import math { tau }
-import ./design { Cell, half_beam, half_length }
+import ./design { Cell, half_beam, half_length, is_in_middle }
 import ./geometry { Point, Rect, cm }
 
 // Angles are counted in quarters of a degree, clockwise from east.
@@ -86,3 +86,19 @@ pub fn Pose.offset_of(self, point: Point) -> Int {
 
 // The floor round the mast. The helpers won't force this part of the boat into a wall.
 pub fn Pose.core(self) -> Rect { Rect.around(@mast(), 20 * cm, 20 * cm) }
+
+// Whichever way the boat points, its middle is over that floor.
+pub proof fn core_has_middle(pose: Pose, cell: Cell) {
+  claim if is_in_middle(cell) { pose.core().has(pose.place(cell)) }
+
+  // A turn keeps a cell's distance from the mast.
+  (ahead, across, cos, sin) = (cell.ahead, cell.across, pose.heading.cos, pose.heading.sin)
+  (x, y) = (ahead * cos - across * sin, ahead * sin + across * cos)
+  prove x * x + y * y == (ahead * ahead + across * across) * (cos * cos + sin * sin)
+  prove if is_in_middle(cell) { x * x + y * y <= 399 * 1001 * 1001 }
+  sides_are_shorter(x, y)
+}
+
+proof fn sides_are_shorter(x: Int, y: Int) {
+  claim if x * x + y * y <= 20_000 * 20_000 { -20_000 <= x <= 20_000 and -20_000 <= y <= 20_000 }
+}
