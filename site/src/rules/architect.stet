@@ -39,6 +39,17 @@ fn garden_at(end: Point) -> Rect {
   Rect.around(Point { x: end.x + 200 * cm, y: end.y }, 400 * cm, 420 * cm)
 }
 
+// The gap in the middle of the garden's west wall.
+pub fn back_door_of(garden: Rect, house: House) -> Rect {
+  (middle, reach) = (garden.center().y, design.half_beam * cm + clearance(house))
+  Rect {
+    left: garden.left - wall_thickness,
+    top: middle - reach,
+    right: garden.left,
+    bottom: middle + reach,
+  }
+}
+
 // Joins the latest room to the next by a hall, which has a door at its far end. In later houses it
 // may have one at its near end too.
 fn add_hall(edit walls: Walls, lane: Rect, to: Rect, house: House, edit rng: Rng) {

@@ -1,8 +1,8 @@
 // The basement of a house: its plan, and what each room is used for.
 import random
-import ./architect { propose_walls }
-import ./geometry { Point, Rect }
-import ./house { House }
+import ./architect { back_door_of, propose_walls }
+import ./geometry { Point, Rect, cm }
+import ./house { House, clearance }
 import ./itinerary { Itinerary }
 import ./plan { Plan }
 
@@ -27,13 +27,18 @@ pub type Basement {
   pub readonly plan: Plan,
   pub readonly rooms: List<Room>,
 }
+  // The back door is as wide as the boat, with the house's clearance on each side.
+  claim @plan.back_door.bottom - @plan.back_door.top == 112 * cm + 2 * clearance(@house)
 
 pub fn Basement.new(house: House) -> Basement {
+  claim result.house == house
+
   var rng = random.new(house)
   itinerary = Itinerary(house, edit rng)
   proposed = propose_walls(itinerary, house, edit rng)
   garden = proposed.rooms.last() else panic("there's no garden")
-  plan = Plan.around(itinerary.route, proposed, garden)
+  plan = Plan.around(itinerary.route, proposed, back_door_of(garden, house), garden)
+    else panic("the back door isn't the only way into the garden, or isn't the last doorway")
 
   var uses = RoomKind.all.filter(kind => kind is not (:workshop | :hall | :garden))
   rng.shuffle(edit uses)

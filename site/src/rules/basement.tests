@@ -1,7 +1,7 @@
 import ./architect { wall_thickness }
 import ./carry { Button }
 import ./haul { Haul }
-import ./house { turn_count }
+import ./house { last_house, turn_count }
 
 fn haul_by(plan: Plan, buttons: [Button]) -> Haul {
   var haul = Haul(plan)
@@ -14,17 +14,29 @@ test "a house has the same basement each time, and its neighbor has another" {
   expect Basement(20).plan.walls != Basement(21).plan.walls
 }
 
-test "every wall that the architect proposes is built, and no more floor is dug" (house: House) {
-  set_time_limit(120s)
-  var rng = random.new(house)
-  proposed = propose_walls(Itinerary(house, edit rng), house, edit rng)
-  expect Basement(house).plan.walls == proposed
+// There are few enough houses to try them all. Building them is the slow part, so they share a
+// test.
+test "every house can be built as it was proposed, with no short cut and a doorway in each hall" {
+  set_time_limit(300s)
+  house: House = each(1..=last_house)
+  basement = Basement(house)
+  expect_built_as_proposed(basement)
+  expect_no_short_cut(basement)
+  expect_doorways(basement)
 }
 
-test "rooms meet only by their halls, so there's no short cut" (house: House) {
-  set_time_limit(120s)
-  rooms = Basement(house).rooms
-  expect rooms.size == 2 * turn_count(house) + 3
+// Every wall that the architect proposes is built, no more floor is dug, and the garden is the
+// last room.
+fn expect_built_as_proposed(basement: Basement) {
+  var rng = random.new(basement.house)
+  proposed = propose_walls(Itinerary(basement.house, edit rng), basement.house, edit rng)
+  expect basement.plan.walls == proposed and basement.plan.garden == proposed.rooms.last()
+}
+
+// Rooms meet only by their halls.
+fn expect_no_short_cut(basement: Basement) {
+  rooms = basement.rooms
+  expect rooms.size == 2 * turn_count(basement.house) + 3
   expect rooms[0].kind == :workshop and rooms[rooms.size - 1].kind == :garden
   for later, room in rooms {
     for earlier in 0..later {
@@ -34,6 +46,30 @@ test "rooms meet only by their halls, so there's no short cut" (house: House) {
       if later - earlier == 2 and room.kind == :hall { continue }
       expect is_meeting == (later - earlier == 1)
     }
+  }
+}
+
+// Measures the floor across each hall, in centimeters, just before the room that it leads to.
+fn expect_doorways(basement: Basement) {
+  wanted = if basement.house < 12 { 188 - 4 * basement.house } else { 140 }
+  for index in 1..basement.rooms.size by 2 {
+    (hall, room) = (basement.rooms[index].area, basement.rooms[index + 1].area)
+    line = if hall.left < room.left {
+      Rect { ..hall, left: room.left - 11 * cm, right: room.left - 11 * cm }
+    } else {
+      y = if hall.top < room.top { room.top - 11 * cm } else { room.bottom + 11 * cm }
+      Rect { ..hall, top: y, bottom: y }
+    }
+
+    walls = basement.plan.walls.near(line)
+    var floor = 0
+    for x in line.left + cm / 2..line.right + cm by cm {
+      for y in line.top + cm / 2..line.bottom + cm by cm {
+        if not walls.has(Point { x, y }) { floor += 1 }
+      }
+    }
+
+    expect floor == wanted
   }
 }
 

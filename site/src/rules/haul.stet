@@ -32,9 +32,9 @@ pub spec fn is_in(haul: Haul, plan: Plan) -> Bool {
 
 pub fn Haul.new(plan: Plan) -> Haul {
   claim result.hull.kept == design.cells and is_in(result, plan)
+  claim not result.is_out and result.carry.pose.extent().right < plan.back_door.left
 
-  carry = plan.route.carries[0]
-  Haul { carry, hull: Hull(), is_out: plan.garden.holds(carry.pose.extent()) }
+  Haul { carry: plan.route.carries[0], hull: Hull() }
 }
 
 pub fn Haul.step(edit self, button: Button, plan: Plan) {
@@ -80,6 +80,14 @@ pub fn Haul.step(edit self, button: Button, plan: Plan) {
 
   // The middle is never shaved, so there's always something left to launch.
   claim if is_in(old self, plan) { is_in(self, plan) }
+
+  // The mast can only get past the last wall by the back door, and all of the boat has to follow
+  // it.
+  claim if is_in(old self, plan) and was.x < plan.back_door.left <= @carry.pose.x {
+    plan.back_door.has(@carry.pose.mast())
+  }
+
+  claim if is_in(old self, plan) and @is_out { plan.back_door.right <= @carry.pose.extent().left }
 
   // The helpers are only slowed by a wall that has just taken something.
   claim if not old @is_out {

@@ -6,7 +6,8 @@ import ./samples { hall_route, rect_in_cm }
 fn hall() -> Plan {
   jambs = [rect_in_cm(300, -200, 324, -75), rect_in_cm(300, 75, 324, 200)]
   walls = Walls { rooms: [rect_in_cm(-200, -200, 1000, 200)], blocks: jambs }
-  Plan.around(hall_route(), walls, rect_in_cm(400, -200, 1000, 200))
+  Plan.around(hall_route(), walls, rect_in_cm(300, -75, 324, 75), rect_in_cm(400, -200, 1000, 200))
+    else panic("the hall was refused")
 }
 
 fn haul_with(holds: [(Button, Int)]) -> Haul {

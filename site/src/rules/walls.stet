@@ -22,6 +22,24 @@ pub fn Walls.leave_clear(self, area: Rect) -> Bool {
   @rooms.any(room => room.holds(area)) and not @blocks.any(block => block.overlaps(area))
 }
 
+// Whether the only way from the west side of a door to its east side is through it.
+pub fn Walls.are_shut_but_for(self, door: Rect) -> Bool {
+  claim if result { has_one_gap(self, door) }
+
+  @rooms.filter(room => room.left < door.right and door.left <= room.right).all(room => {
+    north = Rect { ..door, top: room.top, bottom: door.top }
+    south = Rect { ..door, top: door.bottom, bottom: room.bottom }
+    [north, south].all(side => side.height() <= 0 or @blocks.any(block => block.holds(side)))
+  })
+}
+
+// Due north and south of the door, it's wall all the way.
+pub spec fn has_one_gap(walls: Walls, door: Rect) -> Bool {
+  every point: Point {
+    if door.left <= point.x < door.right { door.has(point) or walls.has(point) }
+  }
+}
+
 // The few walls that matter inside an area, which are much quicker to search.
 pub fn Walls.near(self, area: Rect) -> Walls {
   claim every point: Point {
