@@ -129,7 +129,7 @@ fn follow_recording() {
     return if has_lingered() { give_up() }
   }
 
-  @haul.follow_route(@basement.plan, @haul.ticks)
+  @haul.follow_route(@basement.plan)
 }
 
 fn haul_on() {

@@ -31,7 +31,7 @@ pub spec fn is_in(haul: Haul, plan: Plan) -> Bool {
 }
 
 pub fn Haul.new(plan: Plan) -> Haul {
-  claim result.hull.kept == design.cells and is_in(result, plan)
+  claim result.ticks == 0 and is_on_route(result, plan)
   claim not result.is_out and result.carry.pose.extent().right < plan.back_door.left
 
   Haul { carry: plan.route.carries[0], hull: Hull() }
@@ -48,7 +48,11 @@ pub fn Haul.step(edit self, button: Button, plan: Plan) {
       == old @hull.lost + (old @hull.kept).filter(cell => plan.walls.has(@carry.pose.place(cell)))
   }
 
-  claim if old @is_out { identical(self, old self) }
+  claim if every cell in old @hull.kept { not plan.walls.has(@carry.pose.place(cell)) } {
+    @hull == old @hull
+  }
+
+  claim if old @is_out { identical(self, old self) } else { @ticks == old @ticks + 1 }
 
   // Even against a wall, a push never turns the boat, and a pivot never moves its mast.
   claim if button == :up { @carry.pose.heading == old @carry.pose.heading }
@@ -99,6 +103,8 @@ pub fn Haul.step(edit self, button: Button, plan: Plan) {
   @carry = Carry { ..wanted, pose: slide(@carry.pose, wanted.pose, plan.walls) }
   @is_jammed = @carry.pose != wanted.pose
 
+  // Neither the mast nor the cells round it are in a wall.
+  prove if is_in(old self, plan) { not plan.walls.has(@carry.pose.mast()) }
   prove every cell in @hull.kept {
     if is_in_middle(cell) { @carry.pose.core().has(@carry.pose.place(cell)) }
   } by {
@@ -121,29 +127,31 @@ fn slide(from: Pose, to: Pose, walls: Walls) -> Pose {
 }
 
 // Presses the button just as the plan's route did at this tick.
-pub fn Haul.follow_route(edit self, plan: Plan, tick: Size) {
-  require tick < plan.route.buttons.size
-  claim if is_on_route(old self, plan, tick) { is_on_route(self, plan, tick + 1) }
+pub fn Haul.follow_route(edit self, plan: Plan) {
+  claim if is_on_route(old self, plan) { is_on_route(self, plan) }
+  claim if old @is_out { identical(self, old self) } else { @ticks == old @ticks + 1 }
 
-  spec is_on_course = is_on_route(self, plan, tick) and not @is_out
-  spec next = plan.route.carries[tick + 1]
+  if @is_out { return }
+  spec is_on_course = is_on_route(self, plan)
+  button = plan.route.buttons[@ticks]
+  spec next = plan.route.carries[@ticks + 1]
   prove fits(next.pose, plan.walls)
-  prove if is_on_course {
-    @carry.next(plan.route.buttons[tick], plan.route.guide, false) == next
-  }
+  prove if is_on_course { @carry.next(button, plan.route.guide, false) == next }
 
-  @step(plan.route.buttons[tick], plan)
+  @step(button, plan)
   prove if is_on_course { @carry == next }
   prove if is_on_course { @hull.kept == design.cells }
   prove if is_on_course { @hull.lost.is_empty() }
 }
 
-// The boat is whole, and it's either out already or just where the recording was at this tick.
-pub spec fn is_on_route(haul: Haul, plan: Plan, tick: Int) -> Bool {
-  haul.hull.kept == design.cells
+// The boat is whole, and it's just where the recording was after as many ticks. Unless it's out,
+// the recording has more to play.
+pub spec fn is_on_route(haul: Haul, plan: Plan) -> Bool {
+  is_in(haul, plan)
+    and haul.hull.kept == design.cells
     and haul.strain == 0
-    and haul.is_out == plan.garden.holds(haul.carry.pose.extent())
-    and (haul.is_out or plan.route.carries.get(tick) == haul.carry)
+    and plan.route.carries.get(haul.ticks) == haul.carry
+    and (haul.is_out or haul.ticks < plan.route.buttons.size)
 }
 
 // Follows the whole route at once, as the page does a tick at a time.
@@ -153,9 +161,9 @@ pub fn Haul.rehearse(plan: Plan) -> Haul {
 
   var haul = Haul(plan)
   for tick in 0..plan.route.buttons.size {
-    invariant is_on_route(haul, plan, tick)
+    invariant is_on_route(haul, plan) and (haul.is_out or haul.ticks == tick)
 
-    haul.follow_route(plan, tick)
+    haul.follow_route(plan)
   }
 
   haul
