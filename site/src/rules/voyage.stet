@@ -33,9 +33,13 @@ pub type Voyage {
   claim @leaks == @hull.leaks() and @veer == veer_of(@hull)
   // A boat with no leaks stays dry, and can't sink.
   claim if @leaks.is_empty() { @water == 0 and @outcome != :sunk }
+  // She sinks exactly when she's full, and is home only if she reached every mark before that.
+  claim @water >= 0 and (@outcome == :sunk) == (@water > 0 and @water >= 60 * @hull.kept.size)
+  claim @marks_reached <= 4 and (@outcome == :home) == (@marks_reached == 4)
 
 pub fn Voyage.launch(take hull: Hull) -> Voyage {
-  claim result.hull == hull
+  claim result.hull == hull and result.outcome == :afloat
+  claim result.water == 0 and result.marks_reached == 0
 
   Voyage { leaks: hull.leaks(), veer: veer_of(hull), hull }
 }
@@ -58,17 +62,30 @@ pub fn Voyage.step(edit self, button: Button) {
     )
   }
 
+  claim if old @outcome != :afloat { identical(self, old self) }
+
+  // The marks are reached in order, each when the mast comes near it.
+  claim if old @outcome == :afloat {
+    @marks_reached
+      == old @marks_reached
+        + if @outcome != :sunk and (marks[old @marks_reached] - @place.position).length() <= 170.0 {
+          1
+        } else {
+          0
+        }
+  }
+
   if @outcome != :afloat { return }
   @helm = if button == :down { @next_side() } else { none }
   @place = @next_place()
   @water =
     max(@water + drops_a_leak * @leaks.size - if button == :up { drops_bailed } else { 0 }, 0)
   @ticks += 1
-  if (marks[@marks_reached] - @place.position).length() <= mark_radius { @marks_reached += 1 }
-  if @marks_reached == marks.size {
-    @outcome = :home
-  } else if @water > @capacity() {
+  if @water >= capacity_of(@hull) {
     @outcome = :sunk
+  } else if (marks[@marks_reached] - @place.position).length() <= mark_radius {
+    @marks_reached += 1
+    if @marks_reached == marks.size { @outcome = :home }
   }
 }
 
@@ -82,11 +99,15 @@ pub fn Voyage.next_side(self) -> Side {
 pub fn Voyage.next_mark(self) -> Vector { marks[min(@marks_reached, marks.size - 1)] }
 
 // How near the boat is to sinking.
-pub fn Voyage.percent_full(self) -> Int { min(@water * 100 / max(@capacity(), 1), 100) }
+pub fn Voyage.percent_full(self) -> Int {
+  claim 0 <= result <= 100 and (result == 100) == (@outcome == :sunk)
+
+  min(@water * 100 / capacity_of(@hull), 100)
+}
 
 pub fn Voyage.seconds(self) -> F64 { F64(@ticks) / F64(ticks_a_second) }
 
-fn Voyage.capacity(self) -> Int { drops_a_cell_floats * @hull.kept.size }
+fn capacity_of(hull: Hull) -> Int { max(drops_a_cell_floats * hull.kept.size, 1) }
 
 fn Voyage.next_place(self) -> Placement {
   rudder = match @helm {

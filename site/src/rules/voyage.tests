@@ -64,3 +64,26 @@ test "the boat stays on the pond, and a voyage that's over stays over" {
   later.step(:down)
   expect later == home and home.marks_reached == 4
 }
+
+test "a boat that's exactly full has sunk" {
+  // One leak lets in 18 drops a tick, and 1,800 cells float 108,000.
+  hull = hull_without([rect_in_cm(0, 0, 8, 4)])
+  nearly = held(hull, :down, 5999)
+  expect nearly.outcome == :afloat and nearly.percent_full() == 99
+  full = held(hull, :down, 6000)
+  expect full.water == 108_000 and full.percent_full() == 100 and full.outcome == :sunk
+}
+
+test "a boat that fills just as it reaches the jetty has sunk short of it" {
+  at_jetty = Voyage {
+    ..Voyage.launch(hull_without([rect_in_cm(0, 0, 8, 4)])),
+    place: Placement { position: marks[3], angle: 0.0 },
+    marks_reached: 3,
+    water: 107_990,
+  }
+
+  var bailed = copy at_jetty, steered = copy at_jetty
+  bailed.step(:up)
+  steered.step(:down)
+  expect bailed.outcome == :home and steered.outcome == :sunk and steered.marks_reached == 3
+}
