@@ -14,6 +14,7 @@ const drops_a_cell_floats = 60
 const top_speed = 250.0
 const rudder_turn = 1400
 const most_veer = 500
+const most_wander = 400
 
 pub type Outcome = afloat | home | sunk
 
@@ -64,6 +65,25 @@ pub fn Voyage.step(edit self, button: Button) {
 
   claim if old @outcome != :afloat { identical(self, old self) }
 
+  // He steers while the button is down, to the side that the arrow showed.
+  claim if old @outcome == :afloat {
+    @helm == if button == :down { (old self).next_side() } else { none }
+  }
+
+  // She turns by the rudder and her veer, give or take a wander that only a scrape can cause. A
+  // million radians is days of circling, and beyond that the rounding would be too coarse.
+  spec is_under_way = old @outcome == :afloat and (old @place.angle).abs() <= 1e6
+  claim if is_under_way {
+    has_turned(@place, old @place, @helm, @veer, @hull.lost.size)
+  }
+
+  // So the rudder always wins, and an unscratched boat holds its course.
+  claim if is_under_way and @helm == :port { @place.angle < old @place.angle }
+  claim if is_under_way and @helm == :starboard { @place.angle > old @place.angle }
+  claim if is_under_way and button == :up and @hull.lost.is_empty() {
+    @place.angle == old @place.angle
+  }
+
   // The marks are reached in order, each when the mast comes near it.
   claim if old @outcome == :afloat {
     @marks_reached
@@ -89,8 +109,23 @@ pub fn Voyage.step(edit self, button: Button) {
   }
 }
 
+spec fn has_turned(to: Placement, from: Placement, helm: Side?, veer: Int, lost: Size) -> Bool {
+  rudder = if helm == :starboard { 1400 } else if helm == :port { -1400 } else { 0 }
+  leeway = min(2 * lost, 400)
+  any rate in rudder + veer - leeway..=rudder + veer + leeway {
+    is_turn_at(rate, from.angle, to.angle)
+  }
+}
+
+// One angle is a tick on from another, at a rate in thousandths of a radian a second.
+spec fn is_turn_at(rate: Int, from: F64, to: F64) -> Bool {
+  (to - from - F64(rate) / 60_000.0).abs() <= 1e-8
+}
+
 // As in the basement, a press keeps to the side that it began with.
 pub fn Voyage.next_side(self) -> Side {
+  claim if @helm is some(side) { result == side }
+
   if @helm is some(side) { return side }
   bearing = (@next_mark() - @place.position).angle()
   if turn_between(@place.angle, bearing) < 0.0 { :port } else { :starboard }
@@ -110,6 +145,13 @@ pub fn Voyage.seconds(self) -> F64 { F64(@ticks) / F64(ticks_a_second) }
 fn capacity_of(hull: Hull) -> Int { max(drops_a_cell_floats * hull.kept.size, 1) }
 
 fn Voyage.next_place(self) -> Placement {
+  angle = turned(@place.angle, @rate_of_turn())
+  speed = top_speed * min(@seconds(), 1.0) * (1.0 - 0.004 * F64(@percent_full()))
+  travel = Vector.along(angle) * (speed / F64(ticks_a_second))
+  Placement { position: kept_off_bank(@place.position + travel), angle }
+}
+
+fn Voyage.rate_of_turn(self) -> Int {
   rudder = match @helm {
     some(:port) => -rudder_turn
     some(:starboard) => rudder_turn
@@ -117,9 +159,17 @@ fn Voyage.next_place(self) -> Placement {
   }
 
   // A hull that's equally ragged on both sides doesn't veer, but it does wander.
-  wander = F64(min(2 * @hull.lost.size, 400)) * (1.7 * @seconds()).cos()
-  angle = @place.angle + (F64(rudder + @veer) + wander) / 1000.0 / F64(ticks_a_second)
-  speed = top_speed * min(@seconds(), 1.0) * (1.0 - 0.004 * F64(@percent_full()))
-  travel = Vector.along(angle) * (speed / F64(ticks_a_second))
-  Placement { position: kept_off_bank(@place.position + travel), angle }
+  most = min(2 * @hull.lost.size, most_wander)
+  wander = (F64(most) * (1.7 * @seconds()).cos()).round().to_int_clamped(-most, most)
+  rudder + @veer + wander
+}
+
+fn turned(angle: F64, rate: Int) -> F64 {
+  spec is_in_range = angle.abs() <= 1e6 and -3000 <= rate <= 3000
+  claim if is_in_range { is_turn_at(rate, angle, result) }
+  claim if is_in_range and rate > 0 { result > angle }
+  claim if is_in_range and rate < 0 { result < angle }
+  claim if is_in_range and rate == 0 { result == angle }
+
+  angle + F64(rate) / 1000.0 / F64(ticks_a_second)
 }

@@ -87,3 +87,12 @@ test "a boat that fills just as it reaches the jetty has sunk short of it" {
   steered.step(:down)
   expect bailed.outcome == :home and steered.outcome == :sunk and steered.marks_reached == 3
 }
+
+test "the boat goes the way that it points, so a veer takes it off to that side" {
+  // It gathers way for a second, and then makes 250 cm in each.
+  straight = held(Hull(), :up, 180).place.position
+  expect (straight - slipway.spot(622.9, 0.0)).length() < 0.1
+  (to_starboard, to_port) = (slipway.spot(600.0, 500.0), slipway.spot(600.0, -500.0))
+  veered = held(hull_without([rect_in_cm(-160, 48, 160, 90)]), :up, 180).place.position
+  expect (veered - to_starboard).length() + 200.0 < (veered - to_port).length()
+}
