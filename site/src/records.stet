@@ -3,7 +3,7 @@ import storage
 import ./rules/house { House }
 import ./rules/logbook { Logbook, Score }
 
-live saved = storage.slot("logbook", Logbook {})
+live saved = storage.slot("logbook", Logbook())
 
 pub fn best_in(house: House) -> Score? { @saved.value.best.get(house) }
 
