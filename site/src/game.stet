@@ -2,23 +2,18 @@
 import router
 import ./button
 import ./records
-import ./rules/basement { Basement }
 import ./rules/carry { ticks_a_second }
-import ./rules/haul { Haul }
 import ./rules/house { House }
-import ./rules/logbook { Score }
+import ./rules/play { Play }
 import ./rules/vector { Placement }
-import ./rules/voyage { Voyage }
 
-// The last moment of a haul or a voyage stays on the screen for this long before its card appears.
-const lingering_ticks = 80
+var play = Play(house_in_address() else records.latest_house())
 
-pub type Phase = briefing | watching | hauling | inspecting | sailing | finished
+pub live basement = @play.basement
+pub live haul = @play.haul
+pub live voyage = @play.voyage
+pub live phase = @play.phase
 
-pub var basement = Basement(house_in_address() else records.latest_house())
-pub var haul = Haul(@basement.plan)
-pub var voyage: Voyage? = none
-pub var phase = Phase.briefing
 pub var is_paused = false
 
 // This goes up whenever the boat is put back in the workshop, or launched.
@@ -31,7 +26,6 @@ pub live place = @voyage?.place else Placement.of(@haul.carry.pose)
 // Frames fall between ticks, so the boat is drawn part of the way on from where it last was.
 var last_place = @place
 var part_tick = 0.0
-var ticks_lingered = 0
 
 pub fn shown_place() -> Placement { @last_place.toward(@place, @part_tick) }
 
@@ -39,27 +33,27 @@ fn house_in_address() -> House? { House.of(try (try router.query("house")).to_in
 
 // The address has the house's number, so that it can be sent to a friend.
 pub fn move_to(house: House) {
-  @basement = Basement(house)
-  give_up()
+  @play = Play(house)
+  begin_scene()
   records.note_visit(house)
   router.replace("?house={house}")
 }
 
+// The briefing already shows a whole boat in the workshop, so its scene carries on.
 pub fn start_hauling() {
-  if @phase != :briefing { put_boat_back() }
-  enter(:hauling)
+  is_new_scene = @phase != :briefing
+  @play.restart(:hauling)
+  if is_new_scene { begin_scene() } else { resume() }
 }
 
 // The helpers follow the plan's recorded route by themselves.
 pub fn watch_route() {
-  put_boat_back()
-  enter(:watching)
+  @play.restart(:watching)
+  begin_scene()
 }
 
 pub fn launch() {
-  @voyage = Voyage.launch(@haul.hull)
-  @scene_number += 1
-  enter(:sailing)
+  if @play.launch() { begin_scene() }
 }
 
 pub fn start_again() {
@@ -67,26 +61,21 @@ pub fn start_again() {
 }
 
 pub fn give_up() {
-  put_boat_back()
-  enter(:briefing)
+  @play.restart(:briefing)
+  begin_scene()
 }
 
 pub fn pause() { @is_paused = @is_moving }
 
-pub fn resume() { enter(@phase) }
-
-fn put_boat_back() {
-  @haul = Haul(@basement.plan)
-  @voyage = none
-  @scene_number += 1
-}
-
-fn enter(next: Phase) {
-  @phase = next
+pub fn resume() {
   @is_paused = false
   @last_place = @place
-  @ticks_lingered = 0
   button.release_all()
+}
+
+fn begin_scene() {
+  @scene_number += 1
+  resume()
 }
 
 // Nobody can see the boat from another window, and a key that's let go there is never reported.
@@ -116,37 +105,8 @@ task keep_time {
 
 fn tick() {
   @last_place = @place
-  match @phase {
-    :watching => follow_recording()
-    :hauling => haul_on()
-    :sailing => sail_on()
-    else => return
-  }
-}
+  if @play.tick(button.read()) is some(award) { records.note_score(award) }
 
-fn follow_recording() {
-  if @haul.is_out {
-    return if has_lingered() { give_up() }
-  }
-
-  @haul.follow_route(@basement.plan)
-}
-
-fn haul_on() {
-  @haul.step(button.read(), @basement.plan)
-  if @haul.is_out and has_lingered() { enter(:inspecting) }
-}
-
-fn sail_on() {
-  edit sailing = @voyage else return
-  sailing.step(button.read())
-  if sailing.outcome == :afloat { return }
-  if @ticks_lingered == 0 { records.note_score(@basement.house, Score.of(sailing)) }
-  if has_lingered() { enter(:finished) }
-}
-
-// Counts a tick of waiting.
-fn has_lingered() -> Bool {
-  @ticks_lingered += 1
-  @ticks_lingered >= lingering_ticks
+  // A card has come up. If that's the briefing, the recording has put the boat back.
+  if @phase == :briefing { begin_scene() } else if not @is_moving { resume() }
 }

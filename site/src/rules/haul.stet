@@ -128,20 +128,12 @@ fn slide(from: Pose, to: Pose, walls: Walls) -> Pose {
 
 // Presses the button just as the plan's route did at this tick.
 pub fn Haul.follow_route(edit self, plan: Plan) {
-  claim if is_on_route(old self, plan) { is_on_route(self, plan) }
+  proved require is_on_route(self, plan)
+  claim is_on_route(self, plan)
   claim if old @is_out { identical(self, old self) } else { @ticks == old @ticks + 1 }
 
   if @is_out { return }
-  spec is_on_course = is_on_route(self, plan)
-  button = plan.route.buttons[@ticks]
-  spec next = plan.route.carries[@ticks + 1]
-  prove fits(next.pose, plan.walls)
-  prove if is_on_course { @carry.next(button, plan.route.guide, false) == next }
-
-  @step(button, plan)
-  prove if is_on_course { @carry == next }
-  prove if is_on_course { @hull.kept == design.cells }
-  prove if is_on_course { @hull.lost.is_empty() }
+  @step(plan.route.buttons[@ticks], plan)
 }
 
 // The boat is whole, and it's just where the recording was after as many ticks. Unless it's out,

@@ -1,0 +1,152 @@
+// The game at one house, from its briefing to its verdict. The page can change it only by these
+// methods, so no handler can break its claims.
+import ./basement { Basement }
+import ./carry { Button }
+import ./haul { Haul, is_in, is_on_route }
+import ./house { House }
+import ./logbook { Score }
+import ./plan { Plan }
+import ./voyage { Voyage }
+
+// The last moment of a haul or a voyage stays on the screen for this long before its card appears.
+const lingering_ticks = 80
+
+pub type Phase = briefing | watching | hauling | inspecting | sailing | finished
+
+pub type Play {
+  pub readonly basement: Basement,
+  pub readonly haul: Haul,
+  pub readonly voyage: Voyage? = none,
+  pub readonly phase: Phase = :briefing,
+  ticks_lingered: Int = 0,
+}
+  // The boat is in this house, and while it's being watched it's on the recorded route.
+  claim is_in(@haul, @basement.plan)
+  claim if @phase == :watching { is_on_route(@haul, @basement.plan) }
+  // Only a boat that's out is inspected or launched, and the hull on the pond is the one that came
+  // out.
+  claim if @phase is :inspecting | :sailing | :finished { @haul.is_out }
+  claim (@voyage is not none) == (@phase is :sailing | :finished)
+  claim if @voyage is some(voyage) { voyage.hull == @haul.hull and voyage.hull.kept.size >= 80 }
+  claim if @phase == :finished { @voyage?.outcome != :afloat }
+  // Another house is another Play, so a haul or a voyage can't be taken there.
+  claim every method { @basement == old @basement }
+  // Whoever stops watching starts from the workshop, so the recording's haul can't be launched.
+  claim every method {
+    if old @phase == :watching and @phase != :watching { @haul == Haul(@basement.plan) }
+  }
+  // A haul changes only as the clock ticks, or by starting again, which gives the only new cells.
+  claim every method except [tick, watch_on, haul_on] {
+    @haul == old @haul or @haul == Haul(@basement.plan)
+  }
+
+// A score, and the house where it was earned. Only `Play.tick` makes one.
+pub type Award { pub readonly house: House, pub readonly score: Score }
+
+pub fn Play.new(house: House) -> Play {
+  claim result.basement.house == house and result.phase == :briefing
+  claim result.haul == Haul(result.basement.plan)
+
+  basement = Basement(house)
+  Play { haul: Haul(basement.plan), basement }
+}
+
+// Puts a whole boat in the workshop.
+pub fn Play.restart(edit self, phase: Phase) {
+  proved require phase is :briefing | :watching | :hauling
+  claim @phase == phase and @haul == Haul(@basement.plan)
+
+  @haul = Haul(@basement.plan)
+  @voyage = none
+  @phase = phase
+  @ticks_lingered = 0
+}
+
+// Returns false if the boat hasn't been hauled out.
+pub fn Play.launch(edit self) -> Bool {
+  claim result == (old @phase is :inspecting | :sailing | :finished)
+  claim if result {
+    @phase == :sailing and @voyage == Voyage.launch(old @haul.hull)
+  }
+
+  claim if not result { identical(self, old self) }
+
+  if @phase is not (:inspecting | :sailing | :finished) { return false }
+  @voyage = Voyage.launch(@haul.hull)
+  @phase = :sailing
+  @ticks_lingered = 0
+  true
+}
+
+pub fn Play.tick(edit self, button: Button) -> Award? {
+  // There's an award in just the tick that a voyage ends, for that voyage and this house.
+  claim (result is not none) == (old @voyage?.outcome == :afloat and @voyage?.outcome != :afloat)
+  claim if result is some(award) {
+    award.house == @basement.house and @voyage is some(voyage) and award.score == Score.of(voyage)
+  }
+
+  // The player gets no help from the recording, and his press is the one that moves the boat.
+  claim if old @phase == :hauling { @haul == hauled(old @haul, button, @basement.plan) }
+  claim if old @voyage is some(voyage) { identical(@voyage, some(sailed(voyage, button))) }
+  claim if old @phase is not (:watching | :hauling) { @haul == old @haul }
+
+  // The recording plays on until the boat is out.
+  claim if old @phase == :watching and not old @haul.is_out {
+    @phase == :watching and @haul.ticks == old @haul.ticks + 1
+  }
+
+  match @phase {
+    :watching => @watch_on()
+    :hauling => @haul_on(button)
+    :sailing => return @sail_on(button)
+    else => {}
+  }
+
+  none
+}
+
+fn Play.watch_on(edit self) {
+  proved require @phase == :watching
+
+  if not @haul.is_out {
+    @haul.follow_route(@basement.plan)
+  } else if has_lingered(edit @ticks_lingered) {
+    @restart(:briefing)
+  }
+}
+
+fn Play.haul_on(edit self, button: Button) {
+  proved require @phase == :hauling
+
+  @haul.step(button, @basement.plan)
+  if @haul.is_out and has_lingered(edit @ticks_lingered) { @phase = :inspecting }
+}
+
+fn Play.sail_on(edit self, button: Button) -> Award? {
+  proved require @phase == :sailing
+
+  edit voyage = @voyage else return none
+  was_afloat = voyage.outcome == :afloat
+  voyage.step(button)
+  if voyage.outcome == :afloat { return none }
+  if has_lingered(edit @ticks_lingered) { @phase = :finished }
+  if was_afloat { Award { house: @basement.house, score: Score.of(voyage) } } else { none }
+}
+
+// Counts a tick of waiting.
+fn has_lingered(edit ticks: Int) -> Bool {
+  ticks += 1
+  ticks >= lingering_ticks
+}
+
+spec fn hauled(haul: Haul, button: Button, plan: Plan) -> Haul {
+  var next = haul
+  next.step(button, plan)
+  next
+}
+
+spec fn sailed(voyage: Voyage, button: Button) -> Voyage {
+  var next = voyage
+  next.step(button)
+  next
+}

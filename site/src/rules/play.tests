@@ -1,0 +1,47 @@
+import ./samples { good_helm }
+
+// The player makes the same presses as the recording.
+fn hauled_out(house: House) -> Play {
+  var play = Play(house)
+  play.restart(:hauling)
+  for button in copy play.basement.plan.route.buttons { expect play.tick(button) is none }
+  for _ in 0..80 { expect play.tick(:up) is none }
+  play
+}
+
+fn sail_to_the_end(edit play: Play) -> List<Award> {
+  var awards = List<Award>()
+  while play.phase == :sailing {
+    if play.tick(play.voyage.map(good_helm) else :up) is some(award) { awards.push(award) }
+  }
+
+  awards
+}
+
+test "each voyage earns one award, for its own house" {
+  var play = hauled_out(2)
+  expect play.phase == :inspecting
+  for _ in 0..2 {
+    expect play.launch()
+    expect sail_to_the_end(edit play)
+      == [Award { house: 2, score: Score { stars: 3, thousandths_left: 1000 } }]
+    expect play.phase == :finished and play.tick(:down) is none
+  }
+}
+
+test "watching ignores the button, gets out whole, and goes back to the briefing with no award" {
+  var play = Play(each(1, 12, 999))
+  play.restart(:watching)
+  while not play.haul.is_out { expect play.tick(:down) is none }
+  expect play.haul.hull.is_unscratched() and not play.launch()
+  for _ in 0..80 { expect play.phase == :watching and play.tick(:down) is none }
+  expect play == Play(play.basement.house)
+}
+
+test "a boat can't be launched from the basement" {
+  var play = Play(1)
+  expect not play.launch()
+  play.restart(:hauling)
+  _ = play.tick(:up)
+  expect not play.launch() and play.voyage is none
+}
