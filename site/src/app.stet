@@ -5,10 +5,26 @@ import widgets/shortcuts { Command }
 import widgets/tooltips { Tooltips }
 import ./button
 import ./game
+import ./rules/haul { Haul }
+import ./rules/logbook { Logbook }
+import ./rules/play { Play }
+import ./rules/voyage { Voyage }
 import ./sound
 import ./stage { Stage }
 import ./views/cards { Briefing, Inspection, Verdict }
 import ./views/hud { HaulingHud, SailingHud }
+
+// These cover every handler and task. The clock gives the game the player's button.
+claim before Play.tick(_, pressed) { button.read returned pressed }
+
+// A score is only entered as a tick awards it, and for the house that the award names.
+claim before Logbook.enter(_, house, score) {
+  any Play.tick returned some(award) { award.house == house and award.score == score }
+}
+
+// Nothing sails or hauls a boat of its own.
+claim never uses Voyage.launch except [Play.launch]
+claim never uses Haul.step except [Play.tick]
 
 type Shortcut = pause | restart | mute
 

@@ -28,6 +28,9 @@ test "two well-timed turns get the boat out unscratched, and sailing it home ear
   expect tab.is_visible("Not a scratch") and figures(tab) == ["100%", "0", "True"]
   tab.click("Launch her")
   expect doing(tab) == "Sailing" and figures(tab) == ["100%", "0", "0%"]
+
+  // Another tab saves a score meanwhile, and neither is lost.
+  tab.store(:local, "logbook", `{"best":[[221,{"stars":2,"thousandths_left":987}]]}`)
   voyage = sail_home(tab)
   expect becomes_true(2s, () => tab.is_visible("Worth every year"))
   expect figures(tab) == ["100%", "0", "{(F64(voyage.ticks) / 60.0).to_fixed(1)} s"]
@@ -39,6 +42,8 @@ test "two well-timed turns get the boat out unscratched, and sailing it home ear
   tab.click("Choose a house")
   expect tab.texts(css(".houses small"))[..2] == ["100%", "no score"]
   expect tab.count(css(".houses .earned")) == 3
+  tab.visit("/?house=221")
+  expect tab.attribute(css("figcaption .stars"), "aria-label") == "2 stars"
 }
 
 test "an early turn opens four compartments, which are the four leaks on the pond" {
