@@ -24,6 +24,8 @@ pub fn Rect.around(center: Point, reach_x: Int, reach_y: Int) -> Rect {
 }
 
 pub fn Rect.between(a: Point, b: Point) -> Rect {
+  claim result.has(a) and result.has(b)
+
   Rect { left: min(a.x, b.x), top: min(a.y, b.y), right: max(a.x, b.x), bottom: max(a.y, b.y) }
 }
 

@@ -58,7 +58,12 @@ pub fn Hull.thousandths_left(self) -> Int {
   @kept.size * 1000 / design.cells.size
 }
 
-pub fn Hull.lost_from(self, side: Side) -> Size { @lost.count(cell => cell.side() == side) }
+pub fn Hull.lost_from(self, side: Side) -> Size {
+  claim result
+    == @lost.count(cell => if side == :port { cell.across < 0 } else { cell.across >= 0 })
+
+  @lost.count(cell => cell.side() == side)
+}
 
 // The leaks, in the order that they were sprung.
 pub fn Hull.leaks(self) -> List<Leak> {

@@ -85,7 +85,13 @@ pub fn Pose.offset_of(self, point: Point) -> Int {
 }
 
 // The floor round the mast. The helpers won't force this part of the boat into a wall.
-pub fn Pose.core(self) -> Rect { Rect.around(@mast(), 20 * cm, 20 * cm) }
+pub fn Pose.core(self) -> Rect {
+  claim every point: Point {
+    result.has(point) == ((point.x - @x).abs() <= 20_000 and (point.y - @y).abs() <= 20_000)
+  }
+
+  Rect.around(@mast(), 20 * cm, 20 * cm)
+}
 
 // Whichever way the boat points, its middle is over that floor.
 pub proof fn core_has_middle(pose: Pose, cell: Cell) {
