@@ -97,11 +97,11 @@ pub fn Pose.core(self) -> Rect {
 pub proof fn core_has_middle(pose: Pose, cell: Cell) {
   claim if is_in_middle(cell) { pose.core().has(pose.place(cell)) }
 
-  // A turn keeps a cell's distance from the mast.
   (ahead, across, cos, sin) = (cell.ahead, cell.across, pose.heading.cos, pose.heading.sin)
   (x, y) = (ahead * cos - across * sin, ahead * sin + across * cos)
+
+  // A turn keeps a cell's distance from the mast.
   prove x * x + y * y == (ahead * ahead + across * across) * (cos * cos + sin * sin)
-  prove if is_in_middle(cell) { x * x + y * y <= 399 * 1001 * 1001 }
   sides_are_shorter(x, y)
 }
 
