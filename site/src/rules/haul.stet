@@ -85,8 +85,7 @@ pub fn Haul.step(edit self, button: Button, plan: Plan) {
   // The middle is never shaved, so there's always something left to launch.
   claim if is_in(old self, plan) { is_in(self, plan) }
 
-  // The mast can only get past the last wall by the back door, and all of the boat has to follow
-  // it.
+  // The mast only gets past the last wall by the back door, and all of the boat has to follow.
   claim if is_in(old self, plan) and was.x < plan.back_door.left <= @carry.pose.x {
     plan.back_door.has(@carry.pose.mast())
   }
@@ -118,6 +117,12 @@ pub fn Haul.step(edit self, button: Button, plan: Plan) {
   @is_out = plan.garden.holds(@carry.pose.extent())
 }
 
+pub spec fn stepped(haul: Haul, button: Button, plan: Plan) -> Haul {
+  var next = haul
+  next.step(button, plan)
+  next
+}
+
 // Once a wall has eaten its way in to the mast, the boat slides along it or stops.
 fn slide(from: Pose, to: Pose, walls: Walls) -> Pose {
   if walls.leave_clear(to.core()) { return to }
@@ -130,6 +135,10 @@ fn slide(from: Pose, to: Pose, walls: Walls) -> Pose {
 pub fn Haul.follow_route(edit self, plan: Plan) {
   proved require is_on_route(self, plan)
   claim is_on_route(self, plan)
+  claim if not old @is_out {
+    self == stepped(old self, plan.route.buttons[old @ticks], plan)
+  }
+
   claim if old @is_out { identical(self, old self) } else { @ticks == old @ticks + 1 }
 
   if @is_out { return }

@@ -2,10 +2,9 @@
 // methods, so no handler can break its claims.
 import ./basement { Basement }
 import ./carry { Button }
-import ./haul { Haul, is_in, is_on_route }
+import ./haul { Haul, is_in, is_on_route, stepped }
 import ./house { House }
 import ./logbook { Score }
-import ./plan { Plan }
 import ./voyage { Voyage }
 
 // The last moment of a haul or a voyage stays on the screen for this long before its card appears.
@@ -23,8 +22,7 @@ pub type Play {
   // The boat is in this house, and while it's being watched it's on the recorded route.
   claim is_in(@haul, @basement.plan)
   claim if @phase == :watching { is_on_route(@haul, @basement.plan) }
-  // Only a boat that's out is inspected or launched, and the hull on the pond is the one that came
-  // out.
+  // Only a boat that's out is inspected or launched, and it sails with the hull that came out.
   claim if @phase is :inspecting | :sailing | :finished { @haul.is_out }
   claim (@voyage is not none) == (@phase is :sailing | :finished)
   claim if @voyage is some(voyage) { voyage.hull == @haul.hull and voyage.hull.kept.size >= 80 }
@@ -86,7 +84,7 @@ pub fn Play.tick(edit self, button: Button) -> Award? {
   }
 
   // The player gets no help from the recording, and his press is the one that moves the boat.
-  claim if old @phase == :hauling { @haul == hauled(old @haul, button, @basement.plan) }
+  claim if old @phase == :hauling { @haul == stepped(old @haul, button, @basement.plan) }
   claim if old @voyage is some(voyage) { identical(@voyage, some(sailed(voyage, button))) }
   claim if old @phase is not (:watching | :hauling) { @haul == old @haul }
 
@@ -137,12 +135,6 @@ fn Play.sail_on(edit self, button: Button) -> Award? {
 fn has_lingered(edit ticks: Int) -> Bool {
   ticks += 1
   ticks >= lingering_ticks
-}
-
-spec fn hauled(haul: Haul, button: Button, plan: Plan) -> Haul {
-  var next = haul
-  next.step(button, plan)
-  next
 }
 
 spec fn sailed(voyage: Voyage, button: Button) -> Voyage {
