@@ -38,33 +38,55 @@ The brief leaves the rest open, and these were our choices:
 - They slow down while a wall is shaving the boat, and won't force its middle 40 cm into one. So a
   boat can't go through a wall, and there's something left to launch.
 - Every leak lets in water at the same rate, and bailing keeps up with one. A smaller hull holds less
-  before it sinks. The banks of the pond do no damage.
+  before it sinks. She sinks as soon as she's full, even if that's as she reaches the jetty. The
+  banks of the pond do no damage.
 
 ## What's proved
 
-These hold for any walls and any presses. They say nothing about a call that panics, as one would if
+These hold for any plan and any presses. They say nothing about a call that panics, as one would if
 the boat went ten kilometers from the workshop.
 
 | It's proved that | In site/src/rules/ |
 |-|-|
-| Each tick takes off exactly the cells that are in a wall at the boat's new position, and nothing puts a cell back. | hull.stet, haul.stet |
-| A compartment that has lost any cells has exactly one leak, and any other has none. | hull.stet |
-| In every plan, pressing the button as the route recorded ends in the garden with every cell still there. That's by the same step that the player's presses go through. | plan.stet, route.stet, haul.stet |
-| A push never turns the boat, a pivot never moves its mast, and its middle never goes into a wall. | carry.stet, haul.stet |
-| A voyage keeps the hull that it was launched with, and each of that hull's leaks lets in the same water. A boat with no leaks can't sink. | voyage.stet |
-| The veer is toward the side that has lost more, and is weaker than the rudder. | voyage.stet |
-| Entering a score never makes any house's best worse. | logbook.stet |
+| Each tick takes off exactly the cells that are in a wall at the boat's new position, and only starting again puts a cell back. | hull.stet, haul.stet, play.stet |
+| A compartment that's missing any of its cells has exactly one leak, and any other has none. | hull.stet |
+| The four bulkheads are 32 and 96 cm ahead of the mast and behind it. Each cell of a compartment lies between that compartment's bulkheads, on its side of the keel. | design.stet |
+| In every plan, pressing the button as the route recorded ends in the garden with every cell still there. That's by the same step that the player's presses go through, and **Watch it done** keeps to that route tick by tick. | plan.stet, route.stet, haul.stet, play.stet |
+| A push goes 2 cm straight ahead, or a third of that just after a scrape, unless a wall stops the boat's middle. A pivot turns it on the spot by at most three quarters of a degree, and keeps to one side. | pose.stet, carry.stet, haul.stet |
+| The boat can't go through a wall. Its middle is never in one, and in a tick its mast goes at most 2 cm along each axis, all of it over floor. | haul.stet |
+| There's something left to launch, since the 80 cells that are within 20 cm of the mast always survive. | design.stet, haul.stet, play.stet |
+| A boat is out only once its mast has gone through the back door, and all of it is past that door. The start, the route's pivots and all the other doorways come before the back door. | plan.stet, haul.stet |
+| Only a boat that the player has hauled out is launched, and it sails with the hull that came out. | play.stet, voyage.stet |
+| Each leak lets in the same water. The boat sinks exactly when it's full, which is when its gauge reaches 100%, and with no leaks it can't. It's home only after each mark in order. | voyage.stet |
+| The boat turns by its rudder and its veer, give or take a wander that only a scrape causes. The veer is toward the side that has lost more, and the rudder beats the veer and the wander together. This stops at a million radians, which is days of circling. | voyage.stet |
+| A score has no stars unless the boat got home. Then it has one with a leak, three with no scratch, and otherwise two. Each voyage earns one score, for the house where it was sailed, and watching earns none. | logbook.stet, play.stet |
+| The page enters no other score. Entering one changes no other house's best, and never makes its own worse. | ../app.stet, logbook.stet |
+
+The claims about the page rest on Stet's experimental model of one. The prover also assumes that
+`Carry.next`, `Carry.next_side`, `Haul.step` and `Voyage.step` return where a claim calls them, as the
+game does.
+
+## What's checked as it runs
+
+That the back door is the last doorway, and the only way into the garden, is checked each time that a
+basement is built. It's proved that no plan exists without that, but not that the check passes. A
+test builds all 999 houses, and none is refused.
 
 ## What's only tested
 
-- The geometry that the proofs share with the code: where a cell is when the boat has turned, and
-  which compartment it's in. Likewise how far a push or a pivot goes, and to which side.
-- That a plan is worth playing. The proof would allow one with no doorways, or with its garden in the
-  wrong place. Tests check, on a sample of houses, that every proposed wall is built, that there's no
-  short cut, and that a player who is a twentieth of a second off can get out.
-- How the boat moves on the pond, when it sinks, and the stars.
-- The page: its keys and touches, that it launches the hull that came out, and what it shows. Tests
-  play whole games, and read back the figures, both diagrams and some pixels of the canvas.
+- That a heading's cosine and sine are those of its angle, so that a cell is where it's drawn. This is
+  tried at all 1,440 headings. That the planking is the outer 8 cm is tried for every cell.
+- Which side the helpers choose, how a pivot gathers speed, and that a boat slides along a wall.
+- That a plan is worth playing. The proof would allow one whose only doorway is the back door. For all
+  999 houses, tests check that every proposed wall is built, that there's no short cut, and that each
+  hall ends in a doorway of the right width. For four, they check that a player who is a twentieth of
+  a second off can get out.
+- On the pond: the boat's speed, that it goes the way that it points, the banks, how strong the veer
+  is, how fast the water comes in, and that a good sailor can get home.
+- The page: its keys and touches, its clock, that each card comes up, that a score is saved and is
+  there at the next visit, and all that it shows. That includes the bulkheads and the breached
+  compartments in both pictures. Tests play whole games, and read back the figures, both diagrams and
+  some pixels of the canvas.
 
 The scenery has only been looked at. Which sound goes with which event is tested, but nobody has
 listened to them.
@@ -73,8 +95,8 @@ listened to them.
 
 site/src/rules/ has no vars or views. A basement is made by itinerary.stet, which records a route,
 then architect.stet, which proposes walls, and then plan.stet, which builds those that the boat
-misses. game.stet has the state and the clock, paint/ draws the canvas, and views/ has the cards and
-gauges over it.
+misses. play.stet takes a house from its briefing to its verdict. Outside that folder, game.stet holds
+the Play and runs its clock, paint/ draws the canvas, and views/ has the cards and gauges over it.
 
 The page uses Stet's look, dialogs, shortcuts, tooltips and icons. It leaves extra/data_table, since
 the houses are a grid of buttons with nothing to sort, and extra/zoomable, since a press on the
