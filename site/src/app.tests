@@ -85,6 +85,16 @@ test "a pause stops the boat, and forgets a key that was let go meanwhile" {
   expect doing(tab) == "Pushing" and boat_on_plan(tab).0 > paused_at.0
 }
 
+test "Escape pauses the game even if it's held until it repeats" {
+  tab = start_pushing()
+  tab.key_down("escape")
+  wait(500ms)
+  tab.key_repeat("escape")
+  tab.key_up("escape")
+  wait(1s)
+  expect tab.is_visible("Tea break") and boat_on_plan(tab) == (0, 0, 0)
+}
+
 test "leaving the tab pauses the game, but not the briefing" {
   tab = open_game()
   tab.hide()
