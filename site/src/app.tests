@@ -95,6 +95,26 @@ test "Escape pauses the game even if it's held until it repeats" {
   expect tab.is_visible("Tea break") and boat_on_plan(tab) == (0, 0, 0)
 }
 
+test "a key that's held does nothing more when it repeats, in play or in a pause" {
+  set_time_limit(120s)
+  tab = start_pushing()
+  keys = commands.map(command => Text(command.keys)) + ["escape", "enter", "space"]
+  var repeated = List<(Text, Bool)>()
+  for key in keys {
+    for starts_paused in [false, true] {
+      if tab.is_visible("Tea break") != starts_paused { tab.press("escape") }
+      tab.key_down(key)
+      wait(200ms)
+      before = (tab.screen(), boat_on_plan(tab))
+      tab.key_repeat(key)
+      if (tab.screen(), boat_on_plan(tab)) != before { repeated.push((key, starts_paused)) }
+      tab.key_up(key)
+    }
+  }
+
+  expect repeated == []
+}
+
 test "leaving the tab pauses the game, but not the briefing" {
   tab = open_game()
   tab.hide()
