@@ -37,10 +37,11 @@ const commands: List<Command<Shortcut>> = [
 var listener = shortcuts.Listener()
 
 fn press_key(event: KeyEvent) {
-  if event.key == " " and (game.is_running or event.repeat) {
-    // A key that's still held when a card appears mustn't press the card's button.
+  if event.repeat {
+    ignore_repeat(event)
+  } else if event.key == " " and game.is_running {
     event.prevent_default()
-    if not event.repeat { button.press(:space) }
+    button.press(:space)
   } else if event.key == "Escape" and game.is_running {
     event.prevent_default()
     game.pause()
@@ -51,6 +52,12 @@ fn press_key(event: KeyEvent) {
       :mute => sound.toggle()
     }
   }
+}
+
+// A key counts once, however long it's held. So one that's still down when a card or the pause
+// appears mustn't press its button or close it.
+fn ignore_repeat(event: KeyEvent) {
+  if event.repeat and event.key is " " | "Escape" { event.prevent_default() }
 }
 
 fn release_key(event: KeyEvent) {
@@ -107,7 +114,7 @@ view Toolbar() {
 }
 
 view Paused() {
-  <Dialog aria-label="Paused" on.close={game.resume()}>
+  <Dialog aria-label="Paused" on.keydown={ignore_repeat(event)} on.close={game.resume()}>
     <h2>"Tea break"</h2>
     <p>"The boat can wait. It has had plenty of practice."</p>
     <footer>
