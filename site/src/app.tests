@@ -128,6 +128,20 @@ test "leaving the tab pauses the game, but not the briefing" {
   expect tab.is_visible("Start pushing") and not tab.is_visible("Tea break")
 }
 
+test "Space carries on, after a player has left the tab in the middle of a pivot" {
+  tab = start_pushing()
+  tab.point_at(picture, 1100.0, 400.0)
+  tab.pointer_down()
+  wait(300ms)
+
+  // The mouse is let go over another window, so this one never hears of it.
+  tab.hide()
+  tab.show()
+  tab.press("space")
+  wait(300ms)
+  expect not tab.is_visible("Tea break") and doing(tab) == "Pushing"
+}
+
 test "starting again gives a whole boat, and Space then pivots it and doesn't press the toolbar" {
   tab = start_pushing()
   wait(7s)
