@@ -1,5 +1,8 @@
 import test_tabs { becomes_true, css, wait }
-import ./player { boat_on_plan, doing, figures, hold_space, open_game, picture, start_pushing }
+import ./player {
+  Grip, boat_on_plan, doing, figures, hold_space, let_go, open_game, picture, start_pushing,
+  take_hold,
+}
 
 with test_tabs
 
@@ -140,6 +143,37 @@ test "Space carries on, after a player has left the tab in the middle of a pivot
   tab.press("space")
   wait(300ms)
   expect not tab.is_visible("Tea break") and doing(tab) == "Pushing"
+}
+
+test "one press of Space ends a pause, whatever was holding the button when it began" {
+  set_time_limit(120s)
+  tab = start_pushing()
+  var ignored = List<(Grip, Bool)>()
+  for grip in Grip.all {
+    for is_away in [false, true] {
+      take_hold(tab, grip)
+      wait(200ms)
+      if is_away {
+        tab.hide()
+        tab.show()
+      } else {
+        tab.press("p")
+      }
+
+      // Space has to come up before it can be pressed, and that mustn't end the pause.
+      if grip == :key { let_go(tab, grip) }
+      expect tab.is_visible("Tea break")
+      tab.press("space")
+      if tab.is_visible("Tea break") {
+        ignored.push((grip, is_away))
+        tab.press("escape")
+      }
+
+      if grip != :key { let_go(tab, grip) }
+    }
+  }
+
+  expect ignored == []
 }
 
 test "starting again gives a whole boat, and Space then pivots it and doesn't press the toolbar" {

@@ -22,6 +22,28 @@ pub fn hold_space(tab: BrowserTab, time: Duration) {
   tab.key_up("space")
 }
 
+// The ways to hold the button. The pointers press a spot that no card or dialog covers.
+pub type Grip = key | mouse | finger
+
+pub fn take_hold(tab: BrowserTab, grip: Grip) {
+  match grip {
+    :key => tab.key_down("space")
+    :mouse => {
+      tab.point_at(picture, 1100.0, 400.0)
+      tab.pointer_down()
+    }
+    :finger => tab.finger_down(picture, 1100.0, 400.0)
+  }
+}
+
+pub fn let_go(tab: BrowserTab, grip: Grip) {
+  match grip {
+    :key => tab.key_up("space")
+    :mouse => tab.pointer_up()
+    :finger => tab.finger_up()
+  }
+}
+
 pub fn doing(tab: BrowserTab) -> Text { tab.texts(css(".prompt strong")).join("") }
 pub fn figures(tab: BrowserTab) -> List<Text> { tab.texts(css(".figures dd")) }
 
