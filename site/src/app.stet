@@ -62,7 +62,7 @@ fn ignore_repeat(event: KeyEvent) {
 
 fn release_key(event: KeyEvent) {
   if event.key != " " { return }
-  if button.is_held { event.prevent_default() }
+  if button.is_held_by(:space) { event.prevent_default() }
   button.release(:space)
 }
 

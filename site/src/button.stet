@@ -8,7 +8,7 @@ var holders = Set<Holder>()
 // A tap may begin and end between two ticks, and it still has to count.
 var is_tap_waiting = false
 
-pub live is_held = not @holders.is_empty()
+pub fn is_held_by(holder: Holder) -> Bool { @holders.has(holder) }
 
 pub fn press(holder: Holder) {
   @holders.add(holder)
@@ -24,7 +24,7 @@ pub fn release_all() {
 
 // What the button does in this tick.
 pub fn read() -> Button {
-  is_down = @is_held or @is_tap_waiting
+  is_down = not @holders.is_empty() or @is_tap_waiting
   @is_tap_waiting = false
   if is_down { :down } else { :up }
 }

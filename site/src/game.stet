@@ -82,6 +82,7 @@ fn begin_scene() {
 task pause_when_away {
   loop {
     await Window.wait_for(["blur", "visibilitychange"])
+    button.release_all()
     pause()
   }
 }
