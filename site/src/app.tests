@@ -176,6 +176,18 @@ test "one press of Space ends a pause, whatever was holding the button when it b
   expect ignored == []
 }
 
+test "a pivot goes on after a pause, if Space was down all the while" {
+  tab = start_pushing()
+  wait(500ms)
+  (x, _, _) = boat_on_plan(tab)
+  tab.key_down("space")
+  wait(500ms)
+  tab.press("escape")
+  tab.press("escape")
+  wait(1s)
+  expect doing(tab) == "Pivoting" and boat_on_plan(tab).0 == x
+}
+
 test "starting again gives a whole boat, and Space then pivots it and doesn't press the toolbar" {
   tab = start_pushing()
   wait(7s)
