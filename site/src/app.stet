@@ -17,6 +17,9 @@ import ./views/hud { HaulingHud, SailingHud }
 // These cover every handler and task. The clock gives the game the player's button.
 claim before Play.tick(_, pressed) { button.read returned pressed }
 
+// A button that's held is forgotten only when the window can't hear it being let go.
+claim never uses button.release_all except [game.pause_when_away]
+
 // A score is only entered as a tick awards it, and for the house that the award names.
 claim before Logbook.enter(_, house, score) {
   any Play.tick returned some(award) { award.house == house and award.score == score }

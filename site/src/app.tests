@@ -188,6 +188,27 @@ test "a pivot goes on after a pause, if Space was down all the while" {
   expect doing(tab) == "Pivoting" and boat_on_plan(tab).0 == x
 }
 
+test "the boat pivots just while the button is down, through a pause or a new start" {
+  set_time_limit(120s)
+  tab = start_pushing()
+  grip = each(Grip.key, Grip.mouse, Grip.finger)
+  var seen = List<Text>()
+  for keys in [["p", "escape"], ["escape", "escape"], ["r", "r"]] {
+    for is_kept_down in [true, false] {
+      take_hold(tab, grip)
+      wait(200ms)
+      tab.press(keys[0])
+      if not is_kept_down { let_go(tab, grip) }
+      tab.press(keys[1])
+      wait(300ms)
+      seen.push(doing(tab))
+      if is_kept_down { let_go(tab, grip) }
+    }
+  }
+
+  expect seen == ["Pivoting", "Pushing", "Pivoting", "Pushing", "Pivoting", "Pushing"]
+}
+
 test "starting again gives a whole boat, and Space then pivots it and doesn't press the toolbar" {
   tab = start_pushing()
   wait(7s)
