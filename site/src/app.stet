@@ -70,7 +70,13 @@ fn release_key(event: KeyEvent) {
 }
 
 view Page() {
-  <main class="light" on.keydown={press_key(event)} on.keyup={release_key(event)}>
+  <main
+    class="light"
+    on.keydown={press_key(event)}
+    on.keyup={release_key(event)}
+    on.pointerup={button.release(:pointer(event.id))}
+    on.pointercancel={button.release(:pointer(event.id))}
+  >
     <Stage/>
     match game.phase {
       :briefing => <Briefing/>

@@ -17,10 +17,9 @@ pub fn press(holder: Holder) {
 
 pub fn release(holder: Holder) { _ = @holders.swap_remove(holder) }
 
-pub fn release_all() {
-  @holders = Set<Holder>()
-  @is_tap_waiting = false
-}
+pub fn release_all() { @holders = Set<Holder>() }
+
+pub fn forget_tap() { @is_tap_waiting = false }
 
 // What the button does in this tick.
 pub fn read() -> Button {

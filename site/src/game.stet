@@ -70,7 +70,7 @@ pub fn pause() { @is_paused = @is_moving }
 pub fn resume() {
   @is_paused = false
   @last_place = @place
-  button.release_all()
+  button.forget_tap()
 }
 
 fn begin_scene() {

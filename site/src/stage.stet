@@ -8,7 +8,8 @@ import ./paint/pond_scene { PondScene }
 import ./paint/basement_scene { BasementScene }
 
 // Pressing anywhere on the picture holds the button. With a handler for moves, the canvas keeps
-// the pointer until it's let go, even if that's somewhere else.
+// the pointer until it's let go, even if that's somewhere else. The page hears the release, since
+// the pause may be over the canvas by then.
 pub view Stage() {
   <canvas
     role="img"
@@ -16,8 +17,6 @@ pub view Stage() {
     on.mount={await animate(element)}
     on.pointerdown={if event.button == 0 and game.is_running { button.press(:pointer(event.id)) }}
     on.pointermove={}
-    on.pointerup={button.release(:pointer(event.id))}
-    on.pointercancel={button.release(:pointer(event.id))}
     on.contextmenu={if game.is_running { event.prevent_default() }}
   ></canvas>
 }
