@@ -1,6 +1,6 @@
 import ./design { Side }
 import ./geometry { cm }
-import ./samples { hall_route, rect_in_cm }
+import ./samples { at_origin, hall_route, hull_without, rect_in_cm }
 
 // A wide hall, with a doorway 150 cm wide that's three meters from the mast.
 fn hall() -> Plan {
@@ -25,6 +25,20 @@ test "the boat is out once all of it is in the garden, and then it stops" {
   haul = haul_with([(:up, 400)])
   expect haul.is_out and haul.ticks == 280 and haul.hull.is_unscratched()
   expect Haul.rehearse(hall()) == haul
+}
+
+test "a boat with no stern is out once the rest is in the garden, and loses no more" {
+  (plan, hull) = (hall(), hull_without([rect_in_cm(-200, -90, -32, 90)]))
+  var haul = Haul { carry: Carry { pose: at_origin.moved(420 * cm) }, hull }
+  for _ in 0..10 { haul.step(:up, plan) }
+
+  // This would turn it toward the garden's wall, and grind its bow off there.
+  for button in List.filled(126, Button.down) + List.filled(300, Button.up) {
+    haul.step(button, plan)
+  }
+
+  expect haul.hull.leaks().size == hull.leaks().size and haul.hull == hull
+  expect haul.is_out and haul.ticks == 5
 }
 
 test "a crooked line through a doorway shaves that side, and slows the helpers" {
