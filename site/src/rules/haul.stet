@@ -30,6 +30,12 @@ pub spec fn is_in(haul: Haul, plan: Plan) -> Bool {
     and haul.is_out == plan.garden.holds(haul.carry.pose.extent())
 }
 
+// The mast and every cell that's still on the boat.
+spec fn is_all_in(haul: Haul, area: Rect) -> Bool {
+  area.has(haul.carry.pose.mast())
+    and every cell in haul.hull.kept { area.has(haul.carry.pose.place(cell)) }
+}
+
 pub fn Haul.new(plan: Plan) -> Haul {
   claim result.ticks == 0 and is_on_route(result, plan)
   claim not result.is_out and result.carry.pose.extent().right < plan.back_door.left
@@ -91,6 +97,9 @@ pub fn Haul.step(edit self, button: Button, plan: Plan) {
   }
 
   claim if is_in(old self, plan) and @is_out { plan.back_door.right <= @carry.pose.extent().left }
+
+  // It's out just when all that's left of it is in the garden, and so loses nothing after that.
+  claim if not old @is_out { @is_out == is_all_in(self, plan.garden) }
 
   // The helpers are only slowed by a wall that has just taken something.
   claim if not old @is_out {
