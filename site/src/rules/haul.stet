@@ -27,7 +27,7 @@ pub type Haul {
 pub spec fn is_in(haul: Haul, plan: Plan) -> Bool {
   plan.walls.leave_clear(haul.carry.pose.core())
     and haul.hull.kept.count(is_in_middle) == 80
-    and haul.is_out == plan.garden.holds(haul.carry.pose.extent())
+    and haul.is_out == is_all_in(haul, plan.garden)
 }
 
 // The mast and every cell that's still on the boat.
@@ -96,7 +96,10 @@ pub fn Haul.step(edit self, button: Button, plan: Plan) {
     plan.back_door.has(@carry.pose.mast())
   }
 
-  claim if is_in(old self, plan) and @is_out { plan.back_door.right <= @carry.pose.extent().left }
+  claim if is_in(old self, plan) and @is_out {
+    plan.back_door.right <= @carry.pose.x
+      and every cell in @hull.kept { plan.back_door.right <= @carry.pose.place(cell).x }
+  }
 
   // It's out just when all that's left of it is in the garden, and so loses nothing after that.
   claim if not old @is_out { @is_out == is_all_in(self, plan.garden) }
@@ -123,7 +126,8 @@ pub fn Haul.step(edit self, button: Button, plan: Plan) {
   @hull.shave(@carry.pose, plan.walls)
   @strain = if @hull.lost.size > lost_before { strain_ticks } else { max(@strain - 1, 0) }
   @ticks += 1
-  @is_out = plan.garden.holds(@carry.pose.extent())
+  @is_out = plan.garden.has(@carry.pose.mast())
+    and @hull.kept.all(cell => plan.garden.has(@carry.pose.place(cell)))
 }
 
 pub spec fn stepped(haul: Haul, button: Button, plan: Plan) -> Haul {

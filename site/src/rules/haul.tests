@@ -21,9 +21,10 @@ fn haul_with(holds: [(Button, Int)]) -> Haul {
 }
 
 test "the boat is out once all of it is in the garden, and then it stops" {
-  expect not haul_with([(:up, 279)]).is_out
+  // The middles of the last cells are 158 cm behind the mast, and the garden is 400 cm ahead of it.
+  expect not haul_with([(:up, 278)]).is_out
   haul = haul_with([(:up, 400)])
-  expect haul.is_out and haul.ticks == 280 and haul.hull.is_unscratched()
+  expect haul.is_out and haul.ticks == 279 and haul.hull.is_unscratched()
   expect Haul.rehearse(hall()) == haul
 }
 
