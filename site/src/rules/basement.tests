@@ -16,13 +16,14 @@ test "a house has the same basement each time, and its neighbor has another" {
 
 // There are few enough houses to try them all. Building them is the slow part, so they share a
 // test.
-test "every house can be built as it was proposed, with no short cut and a doorway in each hall" {
+test "every house is built as proposed, with a doorway in each hall, and no short cut or seam" {
   set_time_limit(300s)
   house: House = each(1..=last_house)
   basement = Basement(house)
   expect_built_as_proposed(basement)
   expect_no_short_cut(basement)
   expect_doorways(basement)
+  expect_no_seam(basement)
 }
 
 // Every wall that the architect proposes is built, no more floor is dug, and the garden is the
@@ -46,6 +47,38 @@ fn expect_no_short_cut(basement: Basement) {
       if later - earlier == 2 and room.kind == :hall { continue }
       expect is_meeting == (later - earlier == 1)
     }
+  }
+}
+
+// The boat's middle has to lie in one room, so a seam would stop it where there's no wall. There's
+// none if each hall runs squarely into its two rooms, by more than the 40 cm of that middle, and
+// meets the next hall only in the room between them.
+fn expect_no_seam(basement: Basement) {
+  areas = basement.plan.walls.rooms
+  for index in 1..areas.size by 2 {
+    hall = areas[index]
+    for room in [areas[index - 1], areas[index + 1]] {
+      common = shared_by(hall, room)
+      expect common.width() > 40 * cm and common.height() > 40 * cm
+      expect if hall.width() > hall.height() {
+        common.height() == hall.height()
+      } else {
+        common.width() == hall.width()
+      }
+    }
+
+    if areas.get(index + 2) is some(next) and next.overlaps(hall) {
+      expect areas[index + 1].holds(shared_by(hall, next))
+    }
+  }
+}
+
+fn shared_by(a: Rect, b: Rect) -> Rect {
+  Rect {
+    left: max(a.left, b.left),
+    top: max(a.top, b.top),
+    right: min(a.right, b.right),
+    bottom: min(a.bottom, b.bottom),
   }
 }
 

@@ -19,6 +19,11 @@ pub fn Walls.leave_clear(self, area: Rect) -> Bool {
     }
   }
 
+  // Nothing else stops the boat. A seam between two rooms can, unless they overlap widely enough.
+  claim if not result {
+    every room in @rooms { not room.holds(area) } or any block in @blocks { block.overlaps(area) }
+  }
+
   @rooms.any(room => room.holds(area)) and not @blocks.any(block => block.overlaps(area))
 }
 
