@@ -10,7 +10,8 @@ of the basement, and then sail whatever the doorways have left of it.
 - There's a star for getting home, one for having no leaks and one for having no scratches.
 - Houses 1 to 12 get harder, and 13 to 999 are like 12. A house is the same for everyone, so a link
   such as `/?house=7` can be shared. **Watch it done** plays its recorded route.
-- P or Escape pauses, R starts again and M mutes. Best scores are kept in the browser.
+- P or Escape pauses, R starts again and M mutes. A key counts once however long it's held, and R and
+  M do nothing in a pause. Best scores are kept in the browser.
 
 It's written in Stet, whose pages are experimental. It has only been tried in Chromium.
 
@@ -18,6 +19,19 @@ It's written in Stet, whose pages are experimental. It has only been tried in Ch
     stet test           # runs the tests, some of them in Chromium
     stet prove          # proves the claims
     stet release        # writes the site to site/dist
+
+## Open questions
+
+The brief doesn't settle these. Each says what the game does today.
+
+- **Should a piece that's cut off fall away?** It stays in its place, counts toward the hull and helps
+  it to float. Dropping it would lose material where there's no wall, against rule 1 below.
+- **Should a compartment that's wholly gone still leak?** It counts as one leak, like any other.
+- **Should the address always name the house?** It does once a house is chosen. A later visit to `/`
+  opens that house again, but a friend who's sent that address gets their own.
+- **Should a reload keep a boat that's been hauled out?** Only a finished voyage's score is saved.
+- **Should letting go count if it's over between two frames?** A tap that short does. A release doesn't,
+  so the pivot goes on to the same side.
 
 ## The rules that it keeps
 
@@ -35,7 +49,9 @@ The brief leaves the rest open, and these were our choices:
 
 - The helpers pick the side to pivot to, by looking two meters along the route. They keep to that
   side for as long as the button is held.
-- They slow down while a wall is shaving the boat, and won't force its middle 40 cm into one. So a
+- The button stays down through a pause or a new start, until it's let go or the player leaves the
+  window. A press that begins on a card or in a pause doesn't hold it.
+- The helpers slow down while a wall is shaving the boat, and won't force its middle 40 cm into one. So a
   boat can't go through a wall, and there's something left to launch.
 - Every leak lets in water at the same rate, and bailing keeps up with one. A smaller hull holds less
   before it sinks. She sinks as soon as she's full, even if that's as she reaches the jetty. The
@@ -52,10 +68,10 @@ the boat went ten kilometers from the workshop.
 | A compartment that's missing any of its cells has exactly one leak, and any other has none. | hull.stet |
 | The four bulkheads are 32 and 96 cm ahead of the mast and behind it. Each cell of a compartment lies between that compartment's bulkheads, on its side of the keel. | design.stet |
 | In every plan, pressing the button as the route recorded ends in the garden with every cell still there. That's by the same step that the player's presses go through, and **Watch it done** keeps to that route tick by tick. | plan.stet, route.stet, haul.stet, play.stet |
-| A push goes 2 cm straight ahead, or a third of that just after a scrape, unless a wall stops the boat's middle. A pivot turns it on the spot by at most three quarters of a degree, and keeps to one side. | pose.stet, carry.stet, haul.stet |
+| A push goes 2 cm straight ahead, or a third of that just after a scrape, unless the 40 cm square round the mast would meet a jamb or a closet, or wouldn't lie in any one room. A pivot turns it on the spot by at most three quarters of a degree, and keeps to one side. | pose.stet, carry.stet, haul.stet, walls.stet |
 | The boat can't go through a wall. Its middle is never in one, and in a tick its mast goes at most 2 cm along each axis, all of it over floor. | haul.stet |
 | There's something left to launch, since the 80 cells that are within 20 cm of the mast always survive. | design.stet, haul.stet, play.stet |
-| A boat is out only once its mast has gone through the back door, and all of it is past that door. The start, the route's pivots and all the other doorways come before the back door. | plan.stet, haul.stet |
+| A boat is out just when its mast and all that's left of it are in the garden, and it loses nothing after that. Its mast gets there only through the back door. The start, the route's pivots and all the other doorways come before the back door. | plan.stet, haul.stet |
 | Only a boat that the player has hauled out is launched, and it sails with the hull that came out. | play.stet, voyage.stet |
 | Each leak lets in the same water. The boat sinks exactly when it's full, which is when its gauge reaches 100%, and with no leaks it can't. It's home only after each mark in order. | voyage.stet |
 | The boat turns by its rudder and its veer, give or take a wander that only a scrape causes. The veer is toward the side that has lost more, and the rudder beats the veer and the wander together. This stops at a million radians, which is days of circling. | voyage.stet |
@@ -78,15 +94,16 @@ test builds all 999 houses, and none is refused.
   tried at all 1,440 headings. That the planking is the outer 8 cm is tried for every cell.
 - Which side the helpers choose, how a pivot gathers speed, and that a boat slides along a wall.
 - That a plan is worth playing. The proof would allow one whose only doorway is the back door. For all
-  999 houses, tests check that every proposed wall is built, that there's no short cut, and that each
-  hall ends in a doorway of the right width. For four, they check that a player who is a twentieth of
-  a second off can get out.
+  999 houses, tests check that every proposed wall is built, that there's no short cut, that no seam
+  between two rooms stops the boat, and that each hall ends in a doorway of the right width. For four,
+  they check that a player who is a twentieth of a second off can get out.
 - On the pond: the boat's speed, that it goes the way that it points, the banks, how strong the veer
-  is, how fast the water comes in, and that a good sailor can get home.
-- The page: its keys and touches, its clock, that each card comes up, that a score is saved and is
-  there at the next visit, and all that it shows. That includes the bulkheads and the breached
-  compartments in both pictures. Tests play whole games, and read back the figures, both diagrams and
-  some pixels of the canvas.
+  is, that an evenly scraped boat does wander, how fast the water comes in, and that a good sailor can
+  get home.
+- The page: its keys and touches, its clock, that each card comes up, that a score is saved and that
+  nothing erases it, and all that it shows. That includes the bulkheads and the breached compartments
+  in both pictures. Tests play whole games, and read back the figures, both diagrams and some pixels
+  of the canvas.
 
 The scenery has only been looked at. Which sound goes with which event is tested, but nobody has
 listened to them.
