@@ -1,9 +1,55 @@
-import test_tabs { BrowserTab, css }
+import test_tabs { BrowserTab, css, open_tab }
 import ../player { open_game }
 
 with test_tabs
 
 fn caption(tab: BrowserTab) -> List<Text> { tab.texts(css("figcaption > :not(.stars)")) }
+
+fn choose(tab: BrowserTab, house: House) {
+  tab.click("Choose a house")
+  tab.type(css("input"), "{house}")
+  tab.press("enter")
+}
+
+// The house that's shown, the address, and any sentence about a missing house.
+fn whereabouts(tab: BrowserTab) -> List<Text> {
+  [caption(tab)[0], tab.address()] + tab.texts(css(".sheet p", showing: "no such house"))
+}
+
+test "a first visit names house 1 in the address" {
+  expect whereabouts(open_game()) == ["1 Shipwright Lane", "/?house=1"]
+}
+
+test "a friend gets the house that was remembered, and a link doesn't change which that is" {
+  tab = open_game()
+  choose(tab, 7)
+  tab.visit("/")
+  expect whereabouts(open_tab(tab.address(), browser: "friend"))
+    == ["7 Shipwright Lane", "/?house=7"]
+  tab.visit("/?house=3")
+  expect whereabouts(tab) == ["3 Shipwright Lane", "/?house=3"]
+  tab.visit("/")
+  expect whereabouts(tab) == ["7 Shipwright Lane", "/?house=7"]
+}
+
+test "an address that asks for a missing house is put right, and the briefing says so" {
+  address = each("/?house=1000", "/?house=0", "/?house=boat")
+  tab = open_game(address)
+  expect whereabouts(tab)
+    == ["1 Shipwright Lane", "/?house=1", "There’s no such house, so here’s number 1."]
+  choose(tab, 7)
+  tab.visit(address)
+  expect whereabouts(tab)
+    == ["7 Shipwright Lane", "/?house=7", "There’s no such house, so here’s number 7."]
+  tab.click("Start pushing")
+  tab.click("Pause")
+  tab.click("Back to the workshop")
+  expect whereabouts(tab) == ["7 Shipwright Lane", "/?house=7"]
+}
+
+test "a house's number is tidied without a word" {
+  expect whereabouts(open_game("/?house=007")) == ["7 Shipwright Lane", "/?house=7"]
+}
 
 test "the house that was chosen is in the address, and is there at the next visit" {
   tab = open_game()
