@@ -1,3 +1,4 @@
+import random
 import test_tabs { BrowserTab, css, open_tab }
 import ../player { open_game }
 
@@ -85,4 +86,81 @@ test "saved stars are shown, and a logbook that can't be read is passed over" {
   tab.store(:local, "logbook", `{"best":[[1,{"stars":9,"thousandths_left":987}]]}`)
   tab.reload()
   expect tab.attribute(css("figcaption .stars"), "aria-label") == "0 stars"
+}
+
+// What an address can ask for, and the house of that number if there is one.
+table Link  | query: Str                    | house: House? | is_missing: Bool {
+  first     | "?house=1"                    | 1             | false
+  bare      | ""                            | none          | false
+  padded    | "?house=007"                  | 7             | false
+  doubled   | "?house=3&house=4"            | 3             | false
+  last      | "?house=999"                  | 999           | false
+  blank     | "?house="                     | none          | false
+  unrelated | "?from=friend"                | none          | false
+  zero      | "?house=0"                    | none          | true
+  too_high  | "?house=1000"                 | none          | true
+  negative  | "?house=-2"                   | none          | true
+  fraction  | "?house=2.5"                  | none          | true
+  word      | "?house=seven"                | none          | true
+  huge      | "?house=99999999999999999999" | none          | true
+}
+
+type Move = choose_another | choose_same | choose_none | start | watch | reload
+
+fn make(tab: BrowserTab, move: Move, house: House) {
+  match move {
+    :choose_another | :choose_same => choose(tab, house)
+    :choose_none => {
+      tab.click("Choose a house")
+      tab.click("Close")
+    }
+    :start | :watch => {
+      tab.click(if move == :start { "Start pushing" } else { "Watch it done" })
+      tab.click("Pause")
+      tab.click("Back to the workshop")
+    }
+    :reload => tab.reload()
+  }
+}
+
+fn briefing_at(house: House, is_missing: Bool) -> List<Text> {
+  var wanted: List<Text> = ["{house} Shipwright Lane", "/?house={house}"]
+  if is_missing {
+    wanted.push("There’s no such house, so here’s number {house}.")
+  }
+
+  wanted
+}
+
+// The moves come round in turn, so each is made both with the sentence and without it.
+test "whatever the player does, the address names the house that's shown" {
+  set_time_limit(300s)
+  tab = open_game()
+  var rng = random.new(1), remembered: House = 1
+  for index, link in Link.all {
+    tab.visit("/{link.query}")
+    var shown: House = link.house else remembered
+    expect whereabouts(tab) == briefing_at(shown, link.is_missing)
+
+    move = Move.all[index % Move.all.size]
+    if move == :choose_another { shown = rng.between(1, 999) }
+    if move is :choose_another | :choose_same { remembered = shown }
+    make(tab, move, shown)
+    expect whereabouts(tab) == briefing_at(shown, link.is_missing and move == :choose_none)
+  }
+}
+
+test "putting the address right adds no step for Back" {
+  tab = open_game("/?house=3")
+  tab.visit("/{each(Link.bare, Link.padded, Link.too_high).query}")
+  tab.back()
+  expect whereabouts(tab) == ["3 Shipwright Lane", "/?house=3"]
+}
+
+test "going Back within the page doesn't leave the address on an earlier house" {
+  tab = open_game("/?house=3")
+  tab.visit("/?house=3#hall")
+  choose(tab, 7)
+  tab.back()
+  expect whereabouts(tab) == ["7 Shipwright Lane", "/?house=7"]
 }
