@@ -8,8 +8,13 @@ of the basement, and then sail whatever the doorways have left of it.
   and let go when the boat fills the chalk outline. A tap mends a crooked line.
 - **On the pond,** hold to steer and let go to bail. Reach three buoys and the jetty before she fills.
 - There's a star for getting home, one for having no leaks and one for having no scratches.
-- Houses 1 to 12 get harder, and 13 to 999 are like 12. A house is the same for everyone, so a link
-  such as `/?house=7` can be shared. **Watch it done** plays its recorded route.
+- Houses 1 to 12 get harder, and 13 to 999 are like 12. **Watch it done** plays a house's recorded
+  route.
+- A house is the same for everyone, and the address always names the one that's shown, as in
+  `/?house=7`, so it can be shared. Keeping it right adds no step for Back.
+- An address that names no house, such as `/` or `/?house=`, opens the one that was last chosen, or
+  else number 1. Following a link doesn't count as choosing. An address with a house that doesn't
+  exist opens that one too, and the briefing says so until the player starts, watches or chooses.
 - P or Escape pauses, R starts again and M mutes. A key counts once however long it's held, and R and
   M do nothing in a pause. Best scores are kept in the browser.
 
@@ -27,8 +32,6 @@ The brief doesn't settle these. Each says what the game does today.
 - **Should a piece that's cut off fall away?** It stays in its place, counts toward the hull and helps
   it to float. Dropping it would lose material where there's no wall, against rule 1 below.
 - **Should a compartment that's wholly gone still leak?** It counts as one leak, like any other.
-- **Should the address always name the house?** It does once a house is chosen. A later visit to `/`
-  opens that house again, but a friend who's sent that address gets their own.
 - **Should a reload keep a boat that's been hauled out?** Only a finished voyage's score is saved.
 - **Should letting go count if it's over between two frames?** A tap that short does. A release doesn't,
   so the pivot goes on to the same side.

@@ -147,6 +147,7 @@ footer > button:not(.primary):hover { background: #e3cfa4 }
 }
 
 .sheet > p { margin: 0; font-size: 0.95rem; line-height: 1.35 }
+.missing-house { color: #b8372b }
 .sheet .figures { justify-content: space-between }
 
 .sheet > footer {

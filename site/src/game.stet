@@ -7,12 +7,14 @@ import ./rules/house { House }
 import ./rules/play { Play }
 import ./rules/vector { Placement }
 
-var play = Play(house_in_address() else records.latest_house())
+var play = Play.open(router.query("house") else "", records.latest_house())
 
 pub live basement = @play.basement
+live house_number = @basement.house
 pub live haul = @play.haul
 pub live voyage = @play.voyage
 pub live phase = @play.phase
+pub live is_stand_in = @play.is_stand_in
 
 pub var is_paused = false
 
@@ -29,14 +31,18 @@ var part_tick = 0.0
 
 pub fn shown_place() -> Placement { @last_place.toward(@place, @part_tick) }
 
-fn house_in_address() -> House? { House.of(try (try router.query("house")).to_int()) }
+// The address always has the house's number, so that it can be sent to a friend. Back can bring an
+// earlier address without loading the page again, so this follows the address too.
+task name_house_in_address {
+  restart on @house_number, router.query("house")
 
-// The address has the house's number, so that it can be sent to a friend.
+  router.replace("?house={@house_number}")
+}
+
 pub fn move_to(house: House) {
   @play = Play(house)
   begin_scene()
   records.note_visit(house)
-  router.replace("?house={house}")
 }
 
 // The briefing already shows a whole boat in the workshop, so its scene carries on.

@@ -17,6 +17,8 @@ pub type Play {
   pub readonly haul: Haul,
   pub readonly voyage: Voyage? = none,
   pub readonly phase: Phase = :briefing,
+  // The address asked for a house that doesn't exist, and the briefing has to say so.
+  pub readonly is_stand_in: Bool = false,
   ticks_lingered: Int = 0,
 }
   // The boat is in this house, and while it's being watched it's on the recorded route.
@@ -29,6 +31,9 @@ pub type Play {
   claim if @phase == :finished { @voyage?.outcome != :afloat }
   // Another house is another Play, so a haul or a voyage can't be taken there.
   claim every method { @basement == old @basement }
+  // The word about a missing house goes for good once the boat has moved.
+  claim if @is_stand_in { @phase == :briefing }
+  claim every method { old @is_stand_in or not @is_stand_in }
   // Whoever stops watching starts from the workshop, so the recording's haul can't be launched.
   claim every method {
     if old @phase == :watching and @phase != :watching { @haul == Haul(@basement.plan) }
@@ -42,11 +47,27 @@ pub type Play {
 pub type Award { pub readonly house: House, pub readonly score: Score }
 
 pub fn Play.new(house: House) -> Play {
-  claim result.basement.house == house and result.phase == :briefing
+  claim result.basement.house == house and result.phase == :briefing and not result.is_stand_in
   claim result.haul == Haul(result.basement.plan)
 
   basement = Basement(house)
   Play { haul: Haul(basement.plan), basement }
+}
+
+// Begins a visit. `asked` is what the address gives as the house, which is empty if it gives none.
+pub fn Play.open(asked: Str, remembered: House) -> Play {
+  // A house's number opens that house for anyone, whichever they were at last.
+  claim every house: House {
+    if asked == "{house}" { result.basement.house == house and not result.is_stand_in }
+  }
+
+  // Anything that isn't a house opens the remembered one, and says so if something was asked for.
+  spec is_a_house = asked.to_int() is some(1..=999)
+  claim if not is_a_house { result.basement.house == remembered }
+  claim result.is_stand_in == (not is_a_house and not asked.is_empty())
+
+  if asked.to_int() is some(number) and House.of(number) is some(house) { return Play(house) }
+  Play { ..Play(remembered), is_stand_in: not asked.is_empty() }
 }
 
 // Puts a whole boat in the workshop.
@@ -57,6 +78,7 @@ pub fn Play.restart(edit self, phase: Phase) {
   @haul = Haul(@basement.plan)
   @voyage = none
   @phase = phase
+  @is_stand_in = false
   @ticks_lingered = 0
 }
 

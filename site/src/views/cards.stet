@@ -16,6 +16,9 @@ pub view Briefing() {
       <h1>"The Boat " <span><small>"in the"</small> " Basement"</span></h1>
       <p>"Eleven years to build. Nobody measured the hall."</p>
     </header>
+    if game.is_stand_in {
+      <p class="missing-house">"There’s no such house, so here’s number {game.basement.house}."</p>
+    }
     <figure class="blueprint">
       <FloorPlan basement={game.basement} boat={game.place}/>
       <figcaption>
