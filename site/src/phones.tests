@@ -1,19 +1,56 @@
 // The page on small phones, either way up.
-import test_tabs { BoundingBox, BrowserTab, becomes_true, css }
-import ./player { figures, haul_out_of_first_house, open_game }
+import test_tabs { BoundingBox, BrowserTab, becomes_true, css, wait }
+import ./player { figures, haul_out_by, haul_out_of_first_house, open_game, sail_home }
+import ./rules/basement { Basement }
+import ./rules/haul { Haul }
+import ./rules/hull { Hull }
 
 with test_tabs
 
 const sizes = [(320, 568), (360, 640), (375, 553), (375, 667), (568, 320), (667, 375)]
 
-// The sizes at which some of these parts are off the screen, or cover one another.
-fn sizes_that_hide(tab: BrowserTab, parts: Str) -> List<(Int, Int)> {
-  sizes.filter(((width, height)) => {
+// What's wrong with the screen that's showing, at each size.
+fn misfits(tab: BrowserTab) -> List<Text> {
+  sizes.flat_map(((width, height)) => {
     tab.resize(width, height)
     screen = BoundingBox { x: 0.0, y: 0.0, width: F64(width), height: F64(height) }
-    boxes = tab.bounding_boxes(css(parts))
-    boxes.any(box => not holds(screen, box) or boxes.count(other => other.overlaps(box)) > 1)
+    faults_on(tab, screen).map(fault => "{width} by {height}: {fault}")
   })
+}
+
+// This goes by where things are in the page, so it covers any that are added later.
+fn faults_on(tab: BrowserTab, screen: BoundingBox) -> List<Text> {
+  var faults = List<Text>()
+  if not are_laid_out(tab, "main > :is(section, p), .tools > *", screen) {
+    faults.push("a part is covered or off the screen")
+  }
+
+  if tab.bounding_boxes(css("button")).any(button => button.height < 40.0) {
+    faults.push("a button is too short")
+  }
+
+  if tab.overflows_horizontally(css("main > :is(section, p), .sheet > *, button")) {
+    faults.push("some words spill out")
+  }
+
+  if tab.count(css(".sheet")) > 0 {
+    card = tab.bounding_box(css(".sheet"))
+    for parts in [".sheet > *", ".sheet :is(h1, h2, p, li, dl > *, figcaption > *, button)"] {
+      if not are_laid_out(tab, parts, card) { faults.push("the card hides some of {parts}") }
+    }
+
+    header = tab.bounding_box(css(".sheet > header"))
+    tab.scroll_by(css(".sheet"), 0.0, 100.0)
+    if tab.bounding_box(css(".sheet > header")) != header { faults.push("the card scrolls") }
+  }
+
+  faults
+}
+
+// Each part is wholly in the area, and none covers another.
+fn are_laid_out(tab: BrowserTab, parts: Str, area: BoundingBox) -> Bool {
+  boxes = tab.bounding_boxes(css(parts))
+  boxes.all(box => holds(area, box) and boxes.count(other => other.overlaps(box)) == 1)
 }
 
 fn holds(outer: BoundingBox, inner: BoundingBox) -> Bool {
@@ -24,25 +61,72 @@ fn holds(outer: BoundingBox, inner: BoundingBox) -> Bool {
 }
 
 test "the briefing shows all of its advice, its house and its buttons" {
-  tab = open_game(each("/", "/?house=boat"))
-  expect tab.count(css(".how-to li")) == 3 and tab.count(css(".sheet button")) == 3
-  expect sizes_that_hide(tab, ".how-to li, figcaption, .missing-house, button") == []
+  set_time_limit(120s)
+  tab = open_game()
+  expect misfits(tab) == []
+  tab.visit("/?house=boat")
+  expect misfits(tab) == []
+
+  // This has the longest name, and the longest sentence.
+  tab.store(:local, "logbook", `{"latest_house":999}`)
+  tab.visit("/?house=boat")
+  expect misfits(tab) == []
+  expect tab.is_visible("There’s no such house, so here’s number 999.")
+  expect tab.is_visible("999 Shipwright Lane") and tab.texts(css(".how-to li")).size == 3
 }
 
-test "while the route is watched, My turn is clear of the damage gauge" {
+test "while the boat moves, no button, gauge, map or prompt covers another" {
+  set_time_limit(120s)
   tab = open_game()
   tab.click("Watch it done")
-  expect sizes_that_hide(tab, ".my-turn, .gauges") == []
+  expect misfits(tab) == []
+  tab.click("My turn")
+  expect misfits(tab) == []
+  tab.key_down("space")
+  wait(200ms)
+  expect misfits(tab) == []
 }
 
 test "the inspection says how to steer and bail, and all of the verdict shows" {
   set_time_limit(300s)
   tab = haul_out_of_first_house(second_turn_after: 4900ms)
+  expect misfits(tab) == []
   expect figures(tab) == ["90.2%", "4", "Veers right"]
   expect tab.has_text(css(".sheet > p"), "let go to bail.")
-  expect sizes_that_hide(tab, ".sheet :is(h2, p, dl), button") == []
   tab.click("Launch her")
+  expect misfits(tab) == []
   expect becomes_true(40s, () => tab.is_visible("Gone to the bottom"))
+  expect misfits(tab) == []
   expect figures(tab) == ["90.2%", "4", "37.0 s"]
-  expect sizes_that_hide(tab, ".sheet :is(h2, p, li, dl), button") == []
+}
+
+test "the inspection has room for all ten breaches" {
+  set_time_limit(300s)
+  tab = haul_out_by([(5100ms, 2000ms), (5500ms, 3800ms)])
+  expect misfits(tab) == []
+  expect figures(tab)[1] == "10" and tab.texts(css("header p"))[0].split(',').list().size == 10
+}
+
+test "the verdict has room for the longest words and buttons of a boat that gets home" {
+  set_time_limit(300s)
+  turns = [(5500ms, 2100ms), (5700ms, 2100ms)]
+  tab = haul_out_by(turns)
+  tab.click("Launch her")
+  _ = sail_home(tab, hull_after(turns))
+  expect becomes_true(2s, () => tab.is_visible("On to number 2"))
+  expect misfits(tab) == []
+  expect tab.has_text(css("header p"), "% full of pond, but she came in.")
+}
+
+// What `haul_out_by` leaves of the boat, by the rules alone.
+fn hull_after(turns: [(Duration, Duration)]) -> Hull {
+  plan = Basement(1).plan
+  var haul = Haul(plan)
+  for (push, hold) in turns {
+    for _ in 0..push.ms() * 60 / 1000 { haul.step(:up, plan) }
+    for _ in 0..hold.ms() * 60 / 1000 { haul.step(:down, plan) }
+  }
+
+  while not haul.is_out { haul.step(:up, plan) }
+  haul.hull
 }

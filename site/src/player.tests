@@ -1,5 +1,8 @@
 // Steps and questions that the page tests share.
 import test_tabs { BrowserTab, TestColor, becomes_true, css, open_tab, wait }
+import ./rules/hull { Hull }
+import ./rules/samples { good_helm }
+import ./rules/voyage { Voyage }
 
 pub const picture = css("canvas")
 
@@ -57,13 +60,36 @@ pub fn boat_on_plan(tab: BrowserTab) -> (Int, Int, Int) {
 
 // The first house has its rings 660 cm east of the start, and then 640 cm north of that.
 pub fn haul_out_of_first_house(second_turn_after: Duration = 5300ms) -> BrowserTab {
+  haul_out_by([(5500ms, 2100ms), (second_turn_after, 2100ms)])
+}
+
+// Each turn is a time to push and then a time to hold. The last is followed by pushing until out.
+pub fn haul_out_by(turns: [(Duration, Duration)]) -> BrowserTab {
   tab = start_pushing()
-  wait(5500ms)
-  hold_space(tab, 2100ms)
-  wait(second_turn_after)
-  hold_space(tab, 2100ms)
+  for (push, hold) in turns {
+    wait(push)
+    hold_space(tab, hold)
+  }
+
   expect becomes_true(30s, () => tab.is_visible("Launch her"))
   tab
+}
+
+// Sails this hull by the rules alone, and makes the same presses on the page, a frame at a time.
+pub fn sail_home(tab: BrowserTab, hull: Hull) -> Voyage {
+  goals = ["buoy 1 of 3", "buoy 2 of 3", "buoy 3 of 3", "the jetty"]
+  var voyage = Voyage.launch(hull)
+  while voyage.outcome == :afloat {
+    expect tab.texts(css(".map p")) == ["Make for {goals[voyage.marks_reached]}"]
+    pressed = good_helm(voyage)
+    if pressed == :down and voyage.helm is none { tab.key_down("space") }
+    if pressed == :up and voyage.helm is not none { tab.key_up("space") }
+    wait(100ms)
+    for _ in 0..6 { voyage.step(pressed) }
+  }
+
+  if voyage.helm is not none { tab.key_up("space") }
+  voyage
 }
 
 pub type Stuff = yellow_chalk | wood | water | plaster | earth | other

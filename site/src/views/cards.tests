@@ -1,26 +1,8 @@
-import test_tabs { BrowserTab, becomes_true, css, wait }
-import ../player { doing, figures, haul_out_of_first_house, hold_space, stuff_at }
+import test_tabs { becomes_true, css, wait }
+import ../player { doing, figures, haul_out_of_first_house, hold_space, sail_home, stuff_at }
 import ../rules/hull { Hull }
-import ../rules/samples { good_helm }
 
 with test_tabs
-
-// Sails a whole boat by the rules alone, and makes the same presses on the page, a frame at a time.
-fn sail_home(tab: BrowserTab) -> Voyage {
-  goals = ["buoy 1 of 3", "buoy 2 of 3", "buoy 3 of 3", "the jetty"]
-  var voyage = Voyage.launch(Hull())
-  while voyage.outcome == :afloat {
-    expect tab.texts(css(".map p")) == ["Make for {goals[voyage.marks_reached]}"]
-    pressed = good_helm(voyage)
-    if pressed == :down and voyage.helm is none { tab.key_down("space") }
-    if pressed == :up and voyage.helm is not none { tab.key_up("space") }
-    wait(100ms)
-    for _ in 0..6 { voyage.step(pressed) }
-  }
-
-  if voyage.helm is not none { tab.key_up("space") }
-  voyage
-}
 
 test "two well-timed turns get the boat out unscratched, and sailing it home earns three stars" {
   set_time_limit(300s)
@@ -31,7 +13,7 @@ test "two well-timed turns get the boat out unscratched, and sailing it home ear
 
   // Another tab saves a score meanwhile, and neither is lost.
   tab.store(:local, "logbook", `{"best":[[221,{"stars":2,"thousandths_left":987}]]}`)
-  voyage = sail_home(tab)
+  voyage = sail_home(tab, Hull())
   expect becomes_true(2s, () => tab.is_visible("Worth every year"))
   expect figures(tab) == ["100%", "0", "{(F64(voyage.ticks) / 60.0).to_fixed(1)} s"]
   expect tab.count(css(".awards .earned")) == 3
