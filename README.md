@@ -18,6 +18,10 @@ of the basement, and then sail whatever the doorways have left of it.
 - P or Escape pauses, R starts again and M mutes. A key counts once however long it's held, and R and
   M do nothing in a pause. Best scores are kept in the browser.
 
+On a phone as small as 320 by 568, either way up, all the words and buttons of each card show without
+scrolling, and nothing covers a gauge. The card takes more of the screen, and its drawing shrinks or
+goes.
+
 It's written in Stet, whose pages are experimental. It has only been tried in Chromium.
 
     stet run --watch    # serves it at http://127.0.0.1:8080, and needs Node 22.15 or later

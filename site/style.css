@@ -278,3 +278,42 @@ footer > button:not(.primary):hover { background: #e3cfa4 }
   .awards { padding-block: 8px }
   .sheet > footer > .primary { flex-basis: 0; min-height: 42px; font-size: inherit }
 }
+
+/* On a phone, a card takes the room that its words need, short of the Mute button. Its drawing and
+   its spacing give way first. */
+
+@media (max-width: 480px), (max-height: 440px) {
+  .sheet { gap: 8px; padding: 12px 12px 0 }
+  .sheet > footer { padding: 2px 0 12px }
+  .blueprint { padding: 6px 10px }
+  .blueprint figcaption { column-gap: 8px }
+  .awards { padding: 8px 4px }
+  .awards svg { width: 36px; height: 36px }
+}
+
+@media (max-width: 480px) and (orientation: portrait) {
+  .sheet { max-height: calc(100% - 44px - 3 * var(--edge)) }
+  .sheet > footer > .primary { min-height: 44px }
+}
+
+@media (max-width: 480px) and (max-height: 620px) {
+  .blueprint > .floor-plan { display: none }
+  .blueprint figcaption { margin: 0 }
+}
+
+@media (max-height: 440px) and (orientation: landscape) {
+  .sheet { left: var(--edge); gap: 6px; width: min(490px, 100% - 44px - 3 * var(--edge)) }
+  .awards li { gap: 2px }
+  .awards svg { width: 26px; height: 26px }
+
+  /* The damage is drawn beside its figures. */
+  .inspection { grid-template-columns: 150px 1fr; align-items: center; column-gap: 16px }
+  .inspection > :not(.blueprint, .figures) { grid-column: span 2 }
+  .inspection .damage { height: 48px }
+}
+
+/* There's no room for "My turn" between the gauge and the other tools, so it goes under them. */
+
+@media (max-width: 359px) {
+  .tools .my-turn { position: absolute; top: 50px; right: 0; white-space: nowrap }
+}

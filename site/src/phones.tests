@@ -1,6 +1,6 @@
 // The page on small phones, either way up.
-import test_tabs { BoundingBox, BrowserTab, becomes_true, css, wait }
-import ./player { figures, haul_out_by, haul_out_of_first_house, open_game, sail_home }
+import test_tabs { BoundingBox, BrowserTab, becomes_true, css, open_blank_tab, wait }
+import ./player { figures, haul_out, sail_home }
 import ./rules/basement { Basement }
 import ./rules/haul { Haul }
 import ./rules/hull { Hull }
@@ -8,6 +8,15 @@ import ./rules/hull { Hull }
 with test_tabs
 
 const sizes = [(320, 568), (360, 640), (375, 553), (375, 667), (568, 320), (667, 375)]
+
+// Buttons have larger words on a touch screen.
+fn open_phone() -> BrowserTab {
+  tab = open_blank_tab()
+  tab.add_touch_screen()
+  tab.visit("/")
+  tab.set_frame_rate(10)
+  tab
+}
 
 // What's wrong with the screen that's showing, at each size.
 fn misfits(tab: BrowserTab) -> List<Text> {
@@ -62,7 +71,7 @@ fn holds(outer: BoundingBox, inner: BoundingBox) -> Bool {
 
 test "the briefing shows all of its advice, its house and its buttons" {
   set_time_limit(120s)
-  tab = open_game()
+  tab = open_phone()
   expect misfits(tab) == []
   tab.visit("/?house=boat")
   expect misfits(tab) == []
@@ -77,7 +86,7 @@ test "the briefing shows all of its advice, its house and its buttons" {
 
 test "while the boat moves, no button, gauge, map or prompt covers another" {
   set_time_limit(120s)
-  tab = open_game()
+  tab = open_phone()
   tab.click("Watch it done")
   expect misfits(tab) == []
   tab.click("My turn")
@@ -89,7 +98,8 @@ test "while the boat moves, no button, gauge, map or prompt covers another" {
 
 test "the inspection says how to steer and bail, and all of the verdict shows" {
   set_time_limit(300s)
-  tab = haul_out_of_first_house(second_turn_after: 4900ms)
+  tab = open_phone()
+  haul_out(tab, [(5500ms, 2100ms), (4900ms, 2100ms)])
   expect misfits(tab) == []
   expect figures(tab) == ["90.2%", "4", "Veers right"]
   expect tab.has_text(css(".sheet > p"), "let go to bail.")
@@ -102,7 +112,8 @@ test "the inspection says how to steer and bail, and all of the verdict shows" {
 
 test "the inspection has room for all ten breaches" {
   set_time_limit(300s)
-  tab = haul_out_by([(5100ms, 2000ms), (5500ms, 3800ms)])
+  tab = open_phone()
+  haul_out(tab, [(5100ms, 2000ms), (5500ms, 3800ms)])
   expect misfits(tab) == []
   expect figures(tab)[1] == "10" and tab.texts(css("header p"))[0].split(',').list().size == 10
 }
@@ -110,7 +121,8 @@ test "the inspection has room for all ten breaches" {
 test "the verdict has room for the longest words and buttons of a boat that gets home" {
   set_time_limit(300s)
   turns = [(5500ms, 2100ms), (5700ms, 2100ms)]
-  tab = haul_out_by(turns)
+  tab = open_phone()
+  haul_out(tab, turns)
   tab.click("Launch her")
   _ = sail_home(tab, hull_after(turns))
   expect becomes_true(2s, () => tab.is_visible("On to number 2"))
@@ -118,7 +130,7 @@ test "the verdict has room for the longest words and buttons of a boat that gets
   expect tab.has_text(css("header p"), "% full of pond, but she came in.")
 }
 
-// What `haul_out_by` leaves of the boat, by the rules alone.
+// What `haul_out` leaves of the boat, by the rules alone.
 fn hull_after(turns: [(Duration, Duration)]) -> Hull {
   plan = Basement(1).plan
   var haul = Haul(plan)

@@ -60,19 +60,20 @@ pub fn boat_on_plan(tab: BrowserTab) -> (Int, Int, Int) {
 
 // The first house has its rings 660 cm east of the start, and then 640 cm north of that.
 pub fn haul_out_of_first_house(second_turn_after: Duration = 5300ms) -> BrowserTab {
-  haul_out_by([(5500ms, 2100ms), (second_turn_after, 2100ms)])
+  tab = open_game()
+  haul_out(tab, [(5500ms, 2100ms), (second_turn_after, 2100ms)])
+  tab
 }
 
 // Each turn is a time to push and then a time to hold. The last is followed by pushing until out.
-pub fn haul_out_by(turns: [(Duration, Duration)]) -> BrowserTab {
-  tab = start_pushing()
+pub fn haul_out(tab: BrowserTab, turns: [(Duration, Duration)]) {
+  tab.click("Start pushing")
   for (push, hold) in turns {
     wait(push)
     hold_space(tab, hold)
   }
 
   expect becomes_true(30s, () => tab.is_visible("Launch her"))
-  tab
 }
 
 // Sails this hull by the rules alone, and makes the same presses on the page, a frame at a time.

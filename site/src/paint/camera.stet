@@ -16,15 +16,18 @@ pub fn Camera.on(subject: Vector, span: F64, screen: Screen) -> Camera {
 }
 
 // Fits `span` centimeters into the space that a card leaves. As in style.css, the card is down the
-// left of a wide screen, and along the bottom of a tall one.
+// left of a wide screen, and along the bottom of a tall one. It's wider on a phone that's sideways.
 pub fn Camera.beside_card(subject: Vector, span: F64, screen: Screen) -> Camera {
-  covered = if screen.width > screen.height {
+  covered = if screen.width > screen.height and screen.height <= 440.0 {
+    Vector { x: min(500.0, screen.width * 0.88) }
+  } else if screen.width > screen.height {
     Vector { x: min(470.0, screen.width * 0.56) }
   } else {
     Vector { y: -min(if screen.width <= 700.0 { 460.0 } else { 640.0 }, screen.height * 0.68) }
   }
 
-  zoom = min(screen.width - covered.x, (screen.height + covered.y) * 1.2) / span
+  // In a narrow strip the boat would be a speck, with a great deal of ground to paint round it.
+  zoom = min(max(screen.width - covered.x, 130.0), (screen.height + covered.y) * 1.2) / span
   Camera { center: subject - covered / (2.0 * zoom), zoom }
 }
 

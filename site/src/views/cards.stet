@@ -57,7 +57,7 @@ pub view Briefing() {
 pub view Inspection() {
   live hull = game.haul.hull
 
-  <section class="sheet" aria-label="Inspection">
+  <section class="sheet inspection" aria-label="Inspection">
     <header>
       <h2>{inspection_title(@hull)}</h2>
       <p>{leak_report(@hull)}</p>
