@@ -4,7 +4,7 @@ import ../rules/haul { Haul }
 import ../rules/hull { Hull }
 import ../rules/pond { marks }
 import ../rules/voyage { Voyage }
-import ../rules/wording { percent_text }
+import ../rules/wording { hauling_words, percent_text }
 import ./diagrams { Damage, FloorPlan }
 
 pub view HaulingHud() {
@@ -53,12 +53,6 @@ view Gauges(hull: Hull) {
 // to do next.
 view Prompt(words: (Text, Text), is_held: Bool) {
   <p class="prompt" class.held={is_held}><strong>{words.0}</strong><span>{words.1}</span></p>
-}
-
-fn hauling_words(haul: Haul) -> (Text, Text) {
-  if haul.is_out { return ("Out!", "Daylight at last") }
-  if haul.carry.swing is not none { return ("Pivoting", "Let go to push") }
-  (if haul.is_jammed { "Stuck" } else { "Pushing" }, "Hold to pivot")
 }
 
 fn watching_words(haul: Haul) -> (Text, Text) {
