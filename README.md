@@ -6,6 +6,8 @@ of the basement, and then sail whatever the doorways have left of it.
 - **In the basement,** the helpers push straight ahead. Hold Space, the mouse or a finger, and they
   pivot instead, the way that the arrow at the bow points. Start when the mast is in a yellow ring,
   and let go when the boat fills the chalk outline. A tap mends a crooked line.
+- When a wall turns a push aside but the mast still moves, the prompt says "Sliding". It says "Stuck"
+  only when a push doesn't move the mast at all.
 - **On the pond,** hold to steer and let go to bail. Reach three buoys and the jetty before she fills.
 - There's a star for getting home, one for having no leaks and one for having no scratches.
 - Houses 1 to 12 get harder, and 13 to 999 are like 12. **Watch it done** plays a house's recorded

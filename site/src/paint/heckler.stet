@@ -43,7 +43,7 @@ fn Heckler.occasion_in(self, haul: Haul) -> Occasion? {
     return if haul.hull.thousandths_left() < 750 { :wrecked } else { :out }
   }
 
-  if haul.is_jammed { return :jam }
+  if haul.headway != :free { return :jam }
   if haul.hull.leaks().size > @leaks_seen { return :breach }
   if haul.hull.lost.size > @lost_seen { return :scrape }
   if 25 < (haul.carry.swing?.ticks else 0) < 35 { :pivot } else { none }

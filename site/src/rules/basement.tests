@@ -115,7 +115,7 @@ test "the recorded route gets out unscratched, and only after its last turn" {
 
 test "doing nothing doesn't get the boat out" {
   haul = haul_by(Basement(each(1, 2, 12)).plan, List.filled(1500, Button.up))
-  expect haul.is_jammed and not haul.is_out
+  expect haul.headway == :stuck and not haul.is_out
 }
 
 test "making the turns half a second late costs some of the hull" {

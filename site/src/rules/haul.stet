@@ -6,16 +6,20 @@ import ./hull { Hull }
 import ./plan { Plan, fits }
 import ./pose { Pose, core_has_middle }
 import ./walls { Walls }
+import ./wording { hauling_words }
 
 // After a wall has taken something, the helpers go slowly for this long.
 const strain_ticks = 14
+
+// Whether the last tick's move went as the helpers meant, or a wall turned it aside or stopped it.
+pub type Headway = free | sliding | stuck
 
 pub type Haul {
   pub readonly carry: Carry,
   pub readonly hull: Hull,
   pub readonly ticks: Int = 0,
   pub readonly strain: Int = 0,
-  pub readonly is_jammed: Bool = false,
+  pub readonly headway: Headway = :free,
   pub readonly is_out: Bool = false,
 }
   // Nothing that's done to a haul puts a cell back.
@@ -109,10 +113,35 @@ pub fn Haul.step(edit self, button: Button, plan: Plan) {
     @strain == if @hull.lost.size > old @hull.lost.size { 14 } else { max(old @strain - 1, 0) }
   }
 
+  // A boat that the prompt calls stuck is just where it was.
+  claim if hauling_words(self).0 == "Stuck" { @carry.pose == old @carry.pose }
+
+  // The prompt says whether a push failed to move the mast, was turned aside, or went as aimed.
+  claim if button == :up and not @is_out {
+    hauling_words(self).0
+      == if @carry.pose.mast() == was {
+        "Stuck"
+      } else if @carry.pose != unhindered.pose {
+        "Sliding"
+      } else {
+        "Pushing"
+      }
+  }
+
+  claim if button == :down and not @is_out { hauling_words(self).0 == "Pivoting" }
+
   if @is_out { return }
   wanted = @carry.next(button, plan.route.guide, @strain > 0)
-  @carry = Carry { ..wanted, pose: slide(@carry.pose, wanted.pose, plan.walls) }
-  @is_jammed = @carry.pose != wanted.pose
+  pose = slide(@carry.pose, wanted.pose, plan.walls)
+  @headway = if pose == wanted.pose {
+    :free
+  } else if pose == @carry.pose {
+    :stuck
+  } else {
+    :sliding
+  }
+
+  @carry = Carry { ..wanted, pose }
 
   // Neither the mast nor the cells round it are in a wall.
   prove if is_in(old self, plan) { not plan.walls.has(@carry.pose.mast()) }

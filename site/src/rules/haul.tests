@@ -50,26 +50,26 @@ test "a crooked line through a doorway shaves that side, and slows the helpers" 
 
 test "a boat that's pushed square at a wall is ground down to its mast, and stops there" {
   haul = haul_with([(:down, 126), (:up, 600)])
-  expect haul.is_jammed and not haul.is_out
+  expect haul.headway == :stuck and not haul.is_out
   expect 179 * cm < haul.carry.pose.y <= 180 * cm
   expect haul.hull.kept.map(cell => cell.ahead).max() == 18
 }
 
 test "a jammed boat can still be pivoted free" {
   haul = haul_with([(:down, 126), (:up, 600), (:down, 700), (:up, 30)])
-  expect not haul.is_jammed and haul.carry.pose.y < 170 * cm
+  expect haul.headway == :free and haul.carry.pose.y < 170 * cm
   expect not haul.hull.kept.is_empty()
 }
 
 test "a boat that's pushed at a wall on the slant slides along it, and stays on its own side" {
   // At 60 degrees, the mast meets the hall's side 104 cm along it. The jamb is 300 cm along.
   sliding = haul_with([(:down, 86), (:up, 400)])
-  expect sliding.is_jammed and 120 * cm < sliding.carry.pose.x < 270 * cm
+  expect sliding.headway == :sliding and 120 * cm < sliding.carry.pose.x < 270 * cm
   expect 179 * cm < sliding.carry.pose.y <= 180 * cm
 
   cornered = haul_with([(:down, 86), (:up, 1200)])
   expect 279 * cm <= cornered.carry.pose.x < 280 * cm and not cornered.is_out
-  expect cornered.carry.pose.y == sliding.carry.pose.y
+  expect cornered.headway == :stuck and cornered.carry.pose.y == sliding.carry.pose.y
 }
 
 test "a boat that's spun against a wall loses nearly everything, but keeps its middle" {

@@ -25,7 +25,7 @@ fn hauled_by_eye(house: House, slip: Int, seed: Int) -> Haul {
 }
 
 fn push_to(edit haul: Haul, plan: Plan, goal: Vector, ticks_late: Int) {
-  while not haul.is_out and not haul.is_jammed {
+  while not haul.is_out and haul.headway == :free {
     boat = Placement.of(haul.carry.pose)
     to_go = (goal - boat.position).length() * turn_to(goal, haul).cos()
     if to_go <= -2.0 * F64(ticks_late) { return }

@@ -1,8 +1,6 @@
 // What the page says about a haul, a hull and a voyage.
-import ./carry { Button }
-import ./haul { Haul, stepped }
+import ./haul { Haul }
 import ./hull { Hull }
-import ./plan { Plan }
 import ./pond { marks }
 import ./voyage { Voyage, veer_of }
 
@@ -14,24 +12,13 @@ pub fn percent_text(thousandths: Int) -> Text {
 pub fn hauling_words(haul: Haul) -> (Text, Text) {
   if haul.is_out { return ("Out!", "Daylight at last") }
   if haul.carry.swing is not none { return ("Pivoting", "Let go to push") }
-  (if haul.is_jammed { "Stuck" } else { "Pushing" }, "Hold to pivot")
-}
+  doing = match haul.headway {
+    :free => "Pushing"
+    :sliding => "Sliding"
+    :stuck => "Stuck"
+  }
 
-// After any tick in the basement, the prompt tells the truth about whether the boat moved.
-pub proof fn prompt_is_true(haul: Haul, button: Button, plan: Plan) {
-  spec next = stepped(haul, button, plan)
-  spec says = hauling_words(next).0
-  spec has_moved = next.carry.pose.mast() != haul.carry.pose.mast()
-  spec is_pushed = button == :up and not next.is_out
-  spec unhindered = haul.carry.next(button, plan.route.guide, haul.strain > 0)
-
-  // A boat that's called stuck is just where it was.
-  claim if says == "Stuck" { next.carry.pose == haul.carry.pose }
-
-  // A push goes where it's aimed, or is turned aside, or doesn't move the mast at all.
-  claim (says == "Pushing") == (is_pushed and has_moved and next.carry.pose == unhindered.pose)
-  claim (says == "Sliding") == (is_pushed and has_moved and next.carry.pose != unhindered.pose)
-  claim (says == "Stuck") == (is_pushed and not has_moved)
+  (doing, "Hold to pivot")
 }
 
 pub fn inspection_title(hull: Hull) -> Text {
