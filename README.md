@@ -31,17 +31,6 @@ It's written in Stet, whose pages are experimental. It has only been tried in Ch
     stet prove          # proves the claims
     stet release        # writes the site to site/dist
 
-## Open questions
-
-The brief doesn't settle these. Each says what the game does today.
-
-- **Should a piece that's cut off fall away?** It stays in its place, counts toward the hull and helps
-  it to float. Dropping it would lose material where there's no wall, against rule 1 below.
-- **Should a compartment that's wholly gone still leak?** It counts as one leak, like any other.
-- **Should a reload keep a boat that's been hauled out?** Only a finished voyage's score is saved.
-- **Should letting go count if it's over between two frames?** A tap that short does. A release doesn't,
-  so the pivot goes on to the same side.
-
 ## The rules that it keeps
 
 The hull is 1,802 cells, each 4 cm square. A cell meets a wall when its middle is in one, and this is
@@ -49,9 +38,9 @@ judged 60 times a second. The outer 8 cm are planking, and the rest lies in ten 
 compartment is breached once it has lost a cell.
 
 1. **The hull only ever loses material, and only where it meets a wall.** A piece that's cut off from
-   the rest therefore stays with the boat.
-2. **Each breached compartment is exactly one leak.** A scrape in the planking doesn't leak, but it
-   does make the course crooked.
+   the rest therefore stays with the boat, where it counts toward the hull and helps it to float.
+2. **Each breached compartment is exactly one leak,** even one that's wholly gone. A scrape in the
+   planking doesn't leak, but it does make the course crooked.
 3. **Every floor plan is built around a recorded route that gets the boat out unscratched.**
 
 The brief leaves the rest open, and these were our choices:
@@ -60,6 +49,9 @@ The brief leaves the rest open, and these were our choices:
   side for as long as the button is held.
 - The button stays down through a pause or a new start, until it's let go or the player leaves the
   window. A press that begins on a card or in a pause doesn't hold it.
+- A release that's over between two frames doesn't count, so the pivot goes on to the same side. A
+  tap that short does count.
+- A reload keeps scores, but no boat. A score is saved only when a voyage ends.
 - The helpers slow down while a wall is shaving the boat, and won't force its middle 40 cm into one. So a
   boat can't go through a wall, and there's something left to launch.
 - Every leak lets in water at the same rate, and bailing keeps up with one. A smaller hull holds less

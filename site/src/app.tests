@@ -41,6 +41,17 @@ test "a tap that's over between two frames still counts" {
   expect boat_on_plan(tab).0 == 336 - 4 * 2
 }
 
+test "a release that's over between two frames doesn't count" {
+  tab = start_pushing()
+  wait(500ms)
+  (x, _, _) = boat_on_plan(tab)
+  hold_space(tab, 500ms)
+  hold_space(tab, 600ms)
+
+  // This is just where one press of 1,100 ms leaves the boat.
+  expect boat_on_plan(tab) == (x, 0, 315)
+}
+
 test "the button stays down until the mouse and the key have both let go" {
   tab = start_pushing()
   tab.point_at(picture, 600.0, 300.0)

@@ -1,5 +1,7 @@
 import test_tabs { becomes_true, css, wait }
-import ../player { doing, figures, haul_out_of_first_house, hold_space, sail_home, stuff_at }
+import ../player {
+  boat_on_plan, doing, figures, haul_out_of_first_house, hold_space, sail_home, stuff_at,
+}
 import ../rules/hull { Hull }
 
 with test_tabs
@@ -25,6 +27,15 @@ test "two well-timed turns get the boat out unscratched, and sailing it home ear
   expect tab.texts(css(".houses small"))[..2] == ["100%", "no score"]
   expect tab.count(css(".houses .earned")) == 3
   tab.visit("/?house=221")
+  expect tab.attribute(css("figcaption .stars"), "aria-label") == "2 stars"
+}
+
+test "a reload keeps the scores, but not a boat that's been hauled out" {
+  set_time_limit(300s)
+  tab = haul_out_of_first_house()
+  tab.store(:local, "logbook", `{"best":[[1,{"stars":2,"thousandths_left":987}]]}`)
+  tab.reload()
+  expect tab.is_visible("Start pushing") and boat_on_plan(tab) == (0, 0, 0)
   expect tab.attribute(css("figcaption .stars"), "aria-label") == "2 stars"
 }
 
