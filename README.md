@@ -71,12 +71,14 @@ the boat went ten kilometers from the workshop.
 | In every plan, pressing the button as the route recorded ends in the garden with every cell still there. That's by the same step that the player's presses go through, and **Watch it done** keeps to that route tick by tick. | plan.stet, route.stet, haul.stet, play.stet |
 | A push goes 2 cm straight ahead, or a third of that just after a scrape, unless the 40 cm square round the mast would meet a jamb or a closet, or wouldn't lie in any one room. A pivot turns it on the spot by at most three quarters of a degree, and keeps to one side. | pose.stet, carry.stet, haul.stet, walls.stet |
 | The boat can't go through a wall. Its middle is never in one, and in a tick its mast goes at most 2 cm along each axis, all of it over floor. | haul.stet |
+| After each tick of a push, unless the boat is out, the prompt's word is "Stuck" if the mast didn't move, "Sliding" if it moved but not as it was aimed, and otherwise "Pushing". It's never "Stuck" after a tick in which the boat moved or turned. | haul.stet |
 | There's something left to launch, since the 80 cells that are within 20 cm of the mast always survive. | design.stet, haul.stet, play.stet |
 | A boat is out just when its mast and all that's left of it are in the garden, and it loses nothing after that. Its mast gets there only through the back door. The start, the route's pivots and all the other doorways come before the back door. | plan.stet, haul.stet |
 | Only a boat that the player has hauled out is launched, and it sails with the hull that came out. | play.stet, voyage.stet |
 | Each leak lets in the same water. The boat sinks exactly when it's full, which is when its gauge reaches 100%, and with no leaks it can't. It's home only after each mark in order. | voyage.stet |
 | The boat turns by its rudder and its veer, give or take a wander that only a scrape causes. The veer is toward the side that has lost more, and the rudder beats the veer and the wander together. This stops at a million radians, which is days of circling. | voyage.stet |
 | A score has no stars unless the boat got home. Then it has one with a leak, three with no scratch, and otherwise two. Each voyage earns one score, for the house where it was sailed, and watching earns none. | logbook.stet, play.stet |
+| A house's number opens that house, whichever one the browser remembers. Anything that isn't a house opens the remembered one, with word of that just when something was asked for. The word lasts no longer than the first briefing. | play.stet |
 | The page enters no other score. Entering one changes no other house's best, and never makes its own worse. | ../app.stet, logbook.stet |
 
 The claims about the page rest on Stet's experimental model of one. The prover also assumes that
@@ -101,6 +103,11 @@ test builds all 999 houses, and none is refused.
 - On the pond: the boat's speed, that it goes the way that it points, the banks, how strong the veer
   is, that an evenly scraped boat does wander, how fast the water comes in, and that a good sailor can
   get home.
+- That the page reads the house from its address and keeps the shown one there, that a link doesn't
+  change the remembered house, and that Back gains no step.
+- That the cards and gauges fit at 320 by 568, 360 by 640, 375 by 553, 375 by 667, 568 by 320 and 667
+  by 375, with house 999, ten breaches and a boat that gets home. That's with a touch screen, in the
+  fonts of the machine that runs the tests, and not on a real phone.
 - The page: its keys and touches, its clock, that each card comes up, that a score is saved and that
   nothing erases it, and all that it shows. That includes the bulkheads and the breached compartments
   in both pictures. Tests play whole games, and read back the figures, both diagrams and some pixels
