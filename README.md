@@ -11,18 +11,19 @@ of the basement, and then sail whatever the doorways have left of it.
 - **On the pond,** hold to steer and let go to bail. Reach three buoys and the jetty before she fills.
 - There's a star for getting home, one for having no leaks and one for having no scratches.
 - Houses 1 to 12 get harder, and 13 to 999 are like 12. **Watch it done** plays a house's recorded
-  route.
+  route, and **Dry run** lets you practice one turn of it.
 - A house is the same for everyone, and the address always names the one that's shown, as in
   `/?house=7`, so it can be shared. Keeping it right adds no step for Back.
 - An address that names no house, such as `/` or `/?house=`, opens the one that was last chosen, or
   else number 1. Following a link doesn't count as choosing. An address with a house that doesn't
-  exist opens that one too, and the briefing says so until the player starts, watches or chooses.
+  exist opens that one too, and the briefing says so until the player starts, watches,
+  practices or chooses.
 - P or Escape pauses, R starts again and M mutes. A key counts once however long it's held, and R and
   M do nothing in a pause. Best scores are kept in the browser.
 
-On a phone as small as 320 by 568, either way up, all the words and buttons of each card show without
-scrolling, and nothing covers a gauge. The card takes more of the screen, and its drawing shrinks or
-goes.
+On a phone as small as 320 by 568, either way up, all the words and buttons of each card, the list of
+turns and the pause show without scrolling, and nothing covers a gauge while the boat moves. The card
+takes more of the screen, and its drawing shrinks or goes.
 
 It's written in Stet, whose pages are experimental. It has only been tried in Chromium.
 
@@ -30,6 +31,33 @@ It's written in Stet, whose pages are experimental. It has only been tried in Ch
     stet test           # runs the tests, some of them in Chromium
     stet prove          # proves the claims
     stet release        # writes the site to site/dist
+
+## Learning a house
+
+**A dry run** starts a whole boat on the recorded route, three seconds of pushing before a turn's
+first ring. It's hauled like any other, and "Start again" repeats it. It ends once the boat is stuck,
+or its mast and all that's left of it are in the next turn's room, or the garden after the last turn.
+
+**Its report** is headed "Stuck" if the boat was, else "Scraped" if anything was lost, else "Clean".
+Each ring gets a line, as in "Ring 1: 24 cm late, 5° too far".
+
+- It judges the longest press that began with the mast at most 80 cm from the ring's center, and the
+  first of equals. With none, the ring was "missed".
+- "Early" or "late" is the mast's distance from that center, along the route's line into the ring.
+- The angle is from the chalk outline to the heading at release, the shorter way round. It's "too far"
+  in the direction that the route pivots, and otherwise "short".
+- Both are rounded to whole numbers, with halves away from zero. A 0 is "on time" or "on line".
+
+**In a real haul,** each loss counts against the turn whose room the mast was last in, or turn 1
+before any. Once something is lost, that haul's pause and its inspection offer a dry run of the turn
+that lost most, and the first of equals. Taking it abandons the haul. Each haul counts afresh.
+
+**Half pace** is a switch in the list of turns, the report, and the pause of a haul or a dry run. It's
+off when the page opens, and then stays as set, in any house. It halves the speed of hauls and dry
+runs, so presses that last twice as long give the same result. Watching and the pond are never slowed.
+A haul that has moved at half pace, however briefly, can't earn the star for no scratches, however
+often its boat is sailed. The verdict says so when that's what cost the star. Nothing about dry runs
+or the pace is saved.
 
 ## The rules that it keeps
 
@@ -42,6 +70,10 @@ compartment is breached once it has lost a cell.
 2. **Each breached compartment is exactly one leak,** even one that's wholly gone. A scrape in the
    planking doesn't leak, but it does make the course crooked.
 3. **Every floor plan is built around a recorded route that gets the boat out unscratched.**
+4. **A dry run's boat is never launched or scored.** Only a boat that was hauled all the way from the
+   workshop sails.
+5. **Every dry run can be done.** The recorded presses finish it "Clean", with every ring "on time, on
+   line".
 
 The brief leaves the rest open, and these were our choices:
 
@@ -54,6 +86,11 @@ The brief leaves the rest open, and these were our choices:
 - A reload keeps scores, but no boat. A score is saved only when a voyage ends.
 - The helpers slow down while a wall is shaving the boat, and won't force its middle 40 cm into one. So a
   boat can't go through a wall, and there's something left to launch.
+- A dry run's last moment stays on the screen before its report, as a haul's does before its
+  inspection. A boat that reaches the garden without ever being wholly in the next turn's room ends
+  its dry run there. A heading that's just opposite the outline is "180° too far".
+- Half pace costs nothing if it's switched on once the boat is out. The inspection of a whole hull is
+  headed "Not a scratch" at either pace, since that's about the hull and not the star.
 - Every leak lets in water at the same rate, and bailing keeps up with one. A smaller hull holds less
   before it sinks. She sinks as soon as she's full, even if that's as she reaches the jetty. The
   banks of the pond do no damage.
