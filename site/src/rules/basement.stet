@@ -3,7 +3,7 @@ import random
 import ./architect { back_door_of, propose_walls }
 import ./geometry { Point, Rect, cm }
 import ./house { House, clearance }
-import ./itinerary { Itinerary }
+import ./itinerary { Itinerary, Turn }
 import ./plan { Plan }
 
 pub table RoomKind | label: Str {
@@ -26,6 +26,7 @@ pub type Basement {
   pub readonly house: House,
   pub readonly plan: Plan,
   pub readonly rooms: List<Room>,
+  pub readonly turns: List<Turn>,
 }
   // The back door is as wide as the boat, with the house's clearance on each side.
   claim @plan.back_door.bottom - @plan.back_door.top == 112 * cm + 2 * clearance(@house)
@@ -47,7 +48,7 @@ pub fn Basement.new(house: House) -> Basement {
     rooms.push(Room { kind: kind_of_room(index, proposed.rooms.size, uses), area })
   }
 
-  Basement { house, plan, rooms }
+  Basement { house, plan, rooms, turns: itinerary.turns }
 }
 
 // Any floor that the plan had to dig comes after the proposed rooms, and counts as a hall.
@@ -56,6 +57,9 @@ fn kind_of_room(index: Int, proposed_count: Int, uses: [RoomKind]) -> RoomKind {
   if index == proposed_count - 1 { return :garden }
   if index % 2 == 1 or index >= proposed_count { :hall } else { uses[index / 2 - 1] }
 }
+
+// Turns are numbered from 1. There's a hall before each one's room, and the garden follows the last.
+pub fn Basement.room_of(self, turn: Int) -> Room { @rooms[2 * turn] }
 
 pub fn Basement.bounds(self) -> Rect {
   var bounds = @plan.garden

@@ -35,7 +35,7 @@ pub spec fn is_in(haul: Haul, plan: Plan) -> Bool {
 }
 
 // The mast and every cell that's still on the boat.
-spec fn is_all_in(haul: Haul, area: Rect) -> Bool {
+pub spec fn is_all_in(haul: Haul, area: Rect) -> Bool {
   area.has(haul.carry.pose.mast())
     and every cell in haul.hull.kept { area.has(haul.carry.pose.place(cell)) }
 }
@@ -45,6 +45,21 @@ pub fn Haul.new(plan: Plan) -> Haul {
   claim not result.is_out and result.carry.pose.extent().right < plan.back_door.left
 
   Haul { carry: plan.route.carries[0], hull: Hull() }
+}
+
+// A whole boat, where the recording was after this many ticks.
+pub fn Haul.partway(plan: Plan, ticks: Int) -> Haul {
+  require 0 <= ticks < plan.route.buttons.size
+  claim result.ticks == ticks and is_on_route(result, plan) and result.headway == :free
+
+  haul = Haul { carry: plan.route.carries[ticks], hull: Hull(), ticks }
+  Haul { ..haul, is_out: haul.is_within(plan.garden) }
+}
+
+pub fn Haul.is_within(self, area: Rect) -> Bool {
+  claim result == is_all_in(self, area)
+
+  area.has(@carry.pose.mast()) and @hull.kept.all(cell => area.has(@carry.pose.place(cell)))
 }
 
 pub fn Haul.step(edit self, button: Button, plan: Plan) {
@@ -155,8 +170,7 @@ pub fn Haul.step(edit self, button: Button, plan: Plan) {
   @hull.shave(@carry.pose, plan.walls)
   @strain = if @hull.lost.size > lost_before { strain_ticks } else { max(@strain - 1, 0) }
   @ticks += 1
-  @is_out = plan.garden.has(@carry.pose.mast())
-    and @hull.kept.all(cell => plan.garden.has(@carry.pose.place(cell)))
+  @is_out = @is_within(plan.garden)
 }
 
 pub spec fn stepped(haul: Haul, button: Button, plan: Plan) -> Haul {

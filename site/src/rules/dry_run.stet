@@ -1,0 +1,45 @@
+// Practice at one turn. The boat is an ordinary haul that starts partway along the route.
+import ./basement { Basement }
+import ./carry { Button, ticks_a_second }
+import ./geometry { Rect }
+import ./haul { Haul, is_all_in, stepped }
+import ./plan { Plan }
+
+const run_up_ticks = 3 * ticks_a_second
+
+pub type DryRun {
+  pub readonly turn: Int,
+  // The tick of the route that it starts from.
+  pub readonly start: Int,
+  pub readonly goal: Rect,
+  pub readonly is_over: Bool = false,
+}
+  claim every method {
+    @turn == old @turn and @start == old @start and @goal == old @goal
+  }
+
+pub fn DryRun.new(basement: Basement, turn: Int) -> DryRun {
+  claim result.turn == turn and not result.is_over
+  claim result.start == basement.turns[turn - 1].from - 180
+
+  DryRun {
+    turn,
+    start: basement.turns[turn - 1].from - run_up_ticks,
+    goal: basement.room_of(turn + 1).area,
+  }
+}
+
+pub fn DryRun.step(edit self, edit haul: Haul, button: Button, plan: Plan) {
+  // The boat moves and scrapes just as in a real haul, until the run is over.
+  claim haul == if old @is_over { old haul } else { stepped(old haul, button, plan) }
+  claim if old @is_over { identical(self, old self) }
+  claim if not old @is_over {
+    @is_over == (haul.headway == :stuck or is_all_in(haul, @goal) or haul.is_out)
+  }
+
+  if @is_over { return }
+  haul.step(button, plan)
+
+  // A boat that's out never moves again, so one that slipped through the goal has to end there.
+  @is_over = haul.headway == :stuck or haul.is_within(@goal) or haul.is_out
+}

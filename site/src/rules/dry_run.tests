@@ -1,0 +1,72 @@
+import ./geometry { cm }
+import ./house { House, last_house }
+
+// Each press is a number of ticks to push and then to hold. The last is followed by pushing.
+fn played(basement: Basement, take run: DryRun, presses: [(Int, Int)]) -> (DryRun, Haul) {
+  var haul = Haul.partway(basement.plan, run.start)
+  for (push, hold) in presses {
+    for _ in 0..push { run.step(edit haul, :up, basement.plan) }
+    for _ in 0..hold { run.step(edit haul, :down, basement.plan) }
+  }
+
+  while not run.is_over { run.step(edit haul, :up, basement.plan) }
+  (run, haul)
+}
+
+fn practiced(house: House, turn: Int, presses: [(Int, Int)]) -> (DryRun, Haul) {
+  basement = Basement(house)
+  played(basement, DryRun(basement, turn), presses)
+}
+
+test "a dry run starts with a whole boat, 360 cm short of its turn's first ring" {
+  // The first house has its rings 660 cm east of the start, and then 640 cm north of that.
+  basement = Basement(1)
+  starts = [1, 2].map(turn => Haul.partway(basement.plan, DryRun(basement, turn).start))
+  expect starts.map(haul => (haul.carry.pose.x / cm, haul.carry.pose.y / cm))
+    == [(300, 0), (660, -280)]
+  expect starts.all(haul => haul.hull.is_unscratched() and haul.carry.swing is none)
+}
+
+test "a dry run ends as the stern enters the next room, and the boat then stays where it is" {
+  basement = Basement(1)
+  (ended, boat) = practiced(1, 1, [(180, 126)])
+  expect basement.room_at(boat.carry.pose.mast()) == :boiler_room and not boat.is_out
+
+  // The middles of the last cells are 158 cm behind the mast, and a tick goes 2 cm.
+  expect 158 * cm <= basement.rooms[4].area.bottom - boat.carry.pose.y < 160 * cm
+  var run = copy ended, haul = copy boat
+  run.step(edit haul, each(Button.up, Button.down), basement.plan)
+  expect run == ended and haul == boat
+}
+
+test "a dry run of the last turn ends in the garden" {
+  (_, haul) = practiced(1, 2, [(180, 126)])
+  expect haul.is_out and haul.hull.is_unscratched()
+}
+
+test "a dry run ends when the boat is stuck, but not while it slides" {
+  (_, square_on) = practiced(1, 1, [])
+  expect square_on.headway == :stuck and square_on.hull.thousandths_left() == 644
+  (_, slanting) = practiced(1, 1, [(180, 36)])
+  expect slanting.headway == :stuck and slanting.hull.thousandths_left() == 564
+}
+
+test "a boat that's never wholly in the goal ends its dry run in the garden" {
+  basement = Basement(1)
+  run = DryRun { ..DryRun(basement, 1), goal: basement.rooms[0].area }
+  expect played(basement, run, [(180, 126), (320, 126)]).1.is_out
+}
+
+test "in every house, the recorded presses finish every dry run clean" {
+  set_time_limit(900s)
+  basement = Basement(each(1..=last_house))
+  for turn in 1..=basement.turns.size {
+    var run = DryRun(basement, turn)
+    var haul = Haul.partway(basement.plan, run.start)
+    while not run.is_over {
+      run.step(edit haul, basement.plan.route.buttons[haul.ticks], basement.plan)
+    }
+
+    expect haul.is_within(run.goal) and haul.headway == :free and haul.hull.is_unscratched()
+  }
+}
