@@ -3,7 +3,10 @@ import ./basement { Basement }
 import ./carry { Button, ticks_a_second }
 import ./geometry { Rect }
 import ./haul { Haul, is_all_in, stepped }
+import ./itinerary { Turn }
 import ./plan { Plan }
+import ./ring { Mark, Press, mark_ring }
+import ./route { Pivot }
 
 const run_up_ticks = 3 * ticks_a_second
 
@@ -12,6 +15,8 @@ pub type DryRun {
   // The tick of the route that it starts from.
   pub readonly start: Int,
   pub readonly goal: Rect,
+  rings: List<Pivot>,
+  presses: List<Press> = [],
   pub readonly is_over: Bool = false,
 }
   claim every method {
@@ -22,10 +27,12 @@ pub fn DryRun.new(basement: Basement, turn: Int) -> DryRun {
   claim result.turn == turn and not result.is_over
   claim result.start == basement.turns[turn - 1].from - 180
 
+  Turn { from, to } = basement.turns[turn - 1]
   DryRun {
     turn,
-    start: basement.turns[turn - 1].from - run_up_ticks,
+    start: from - run_up_ticks,
     goal: basement.room_of(turn + 1).area,
+    rings: basement.plan.route.pivots_between(from, to),
   }
 }
 
@@ -39,7 +46,15 @@ pub fn DryRun.step(edit self, edit haul: Haul, button: Button, plan: Plan) {
 
   if @is_over { return }
   haul.step(button, plan)
+  if haul.carry.swing is some(swing) {
+    // A press that goes on replaces its own record.
+    if swing.ticks > 1 { _ = @presses.pop() }
+    @presses.push(Press { pose: haul.carry.pose, ticks: swing.ticks })
+  }
 
   // A boat that's out never moves again, so one that slipped through the goal has to end there.
   @is_over = haul.headway == :stuck or haul.is_within(@goal) or haul.is_out
 }
+
+// How each of the turn's rings was taken, which is none for one that was missed.
+pub fn DryRun.marks(self) -> List<Mark?> { @rings.map(ring => mark_ring(ring, @presses)) }

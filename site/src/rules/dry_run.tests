@@ -1,5 +1,6 @@
 import ./geometry { cm }
-import ./house { House, last_house }
+import ./house { House, last_house, turn_count }
+import ./wording { dry_run_title, mark_text, percent_text }
 
 // Each press is a number of ticks to push and then to hold. The last is followed by pushing.
 fn played(basement: Basement, take run: DryRun, presses: [(Int, Int)]) -> (DryRun, Haul) {
@@ -57,16 +58,50 @@ test "a boat that's never wholly in the goal ends its dry run in the garden" {
   expect played(basement, run, [(180, 126), (320, 126)]).1.is_out
 }
 
-test "in every house, the recorded presses finish every dry run clean" {
-  set_time_limit(900s)
+fn report(house: House, turn: Int, presses: [(Int, Int)]) -> List<Text> {
+  (run, haul) = practiced(house, turn, presses)
+  [dry_run_title(haul), percent_text(haul.hull.thousandths_left()), "{haul.hull.leaks().size}"]
+    + run.marks().map(mark_text)
+}
+
+test "the report says how the first house's turns were taken" {
+  expect report(1, 1, [(180, 126)]) == ["Clean", "100%", "0", "on time, on line"]
+  expect report(1, 1, [(192, 132)]) == ["Clean", "100%", "0", "24 cm late, 5° too far"]
+  expect report(1, 1, [(168, 6), (12, 120)]) == ["Clean", "100%", "0", "on time, 3° short"]
+  expect report(1, 1, []) == ["Stuck", "64.4%", "6", "missed"]
+  expect report(1, 2, [(156, 126)]) == ["Scraped", "93.5%", "2", "48 cm early, on line"]
+  expect report(1, 2, [(174, 120)]) == ["Clean", "100%", "0", "12 cm early, 5° short"]
+}
+
+test "each ring of a turn has its own line" {
+  expect report(12, 3, [(180, 48), (84, 42), (84, 48)])
+    == ["Clean", "100%", "0", "on time, 2° too far", "2 cm early, 2° short", "2 cm early, on line"]
+  expect report(12, 4, [(180, 66)]) == ["Stuck", "57.9%", "6", "on time, on line", "missed"]
+}
+
+test "a press that's held from the start is too far from the ring to be judged" {
+  expect report(1, 1, [(0, 2)])[3] == "missed"
+}
+
+test "in every house, the recorded presses finish every dry run clean, on time and on line" {
+  set_time_limit(120s)
   basement = Basement(each(1..=last_house))
-  for turn in 1..=basement.turns.size {
+  route = basement.plan.route
+  var rings = List<Pivot>()
+  for turn in 1..=turn_count(basement.house) {
     var run = DryRun(basement, turn)
     var haul = Haul.partway(basement.plan, run.start)
+    expect route.buttons[run.start..].find(:down) == 180
     while not run.is_over {
-      run.step(edit haul, basement.plan.route.buttons[haul.ticks], basement.plan)
+      run.step(edit haul, route.buttons[haul.ticks], basement.plan)
     }
 
-    expect haul.is_within(run.goal) and haul.headway == :free and haul.hull.is_unscratched()
+    expect haul.is_within(run.goal) and dry_run_title(haul) == "Clean"
+    expect run.marks().all(mark => mark_text(mark) == "on time, on line")
+    expect 1 <= run.rings.size <= 3
+    rings.extend(run.rings)
   }
+
+  // Each ring that's chalked on the floor belongs to one turn.
+  expect rings == route.pivots()
 }

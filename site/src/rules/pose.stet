@@ -5,7 +5,7 @@ import ./geometry { Point, Rect, cm }
 
 // Angles are counted in quarters of a degree, clockwise from east.
 pub const degree = 4
-const full_circle = 360 * degree
+pub const full_circle = 360 * degree
 
 // How far a line of one centimeter reaches along an axis.
 type Share = Int where -cm <= it <= cm

@@ -1,5 +1,6 @@
 // A recording of the button, and of where it took the boat.
 import ./carry { Button, Carry }
+import ./design { Side }
 import ./geometry { Rect }
 import ./guide { Guide }
 import ./pose { Pose }
@@ -32,14 +33,17 @@ pub fn Route.sweep(self, from: Int, to: Int) -> Rect {
 }
 
 // One press of the button, and where the boat was before and after it.
-pub data Pivot { from: Pose, to: Pose }
+pub data Pivot { from: Pose, to: Pose, toward: Side }
 
-pub fn Route.pivots(self) -> List<Pivot> {
+pub fn Route.pivots(self) -> List<Pivot> { @pivots_between(0, @buttons.size) }
+
+// The button has to be up just before the first of these ticks.
+pub fn Route.pivots_between(self, from: Int, to: Int) -> List<Pivot> {
   var pivots = List<Pivot>()
-  for tick, button in @buttons {
-    if button == :up { continue }
+  for tick in from..to {
+    swing = @carries[tick + 1].swing else continue
     if @carries[tick].swing is none {
-      pivots.push(Pivot { from: @pose_at(tick), to: @pose_at(tick) })
+      pivots.push(Pivot { from: @pose_at(tick), to: @pose_at(tick), toward: swing.toward })
     }
 
     pivots[pivots.size - 1].to = @pose_at(tick + 1)

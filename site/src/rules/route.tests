@@ -17,7 +17,10 @@ test "each press is one pivot" {
   first = at_origin.moved(100 * cm)
   second = first.turned(45 * degree).moved(100 * cm)
   expect route.pivots() == [
-    Pivot { from: first, to: first.turned(45 * degree) },
-    Pivot { from: second, to: second.turned(45 * degree) },
+    Pivot { from: first, to: first.turned(45 * degree), toward: :starboard },
+    Pivot { from: second, to: second.turned(45 * degree), toward: :starboard },
   ]
+
+  expect route.pivots_between(0, 116) == route.pivots()[..1]
+  expect route.pivots_between(166, 232) == route.pivots()[1..]
 }

@@ -2,6 +2,7 @@
 import ./haul { Haul }
 import ./hull { Hull }
 import ./pond { marks }
+import ./ring { Mark }
 import ./voyage { Voyage, veer_of }
 
 pub fn percent_text(thousandths: Int) -> Text {
@@ -40,6 +41,32 @@ pub fn course_report(hull: Hull) -> Text {
   if hull.is_unscratched() { return "True" }
   veer = veer_of(hull)
   if veer.abs() < 15 { "Wanders" } else if veer < 0 { "Veers left" } else { "Veers right" }
+}
+
+pub fn dry_run_title(haul: Haul) -> Text {
+  claim (result == "Stuck") == (haul.headway == :stuck)
+  claim (result == "Scraped") == (haul.headway != :stuck and not haul.hull.lost.is_empty())
+  claim (result == "Clean") == (haul.headway != :stuck and haul.hull.lost.is_empty())
+
+  if haul.headway == :stuck { return "Stuck" }
+  if haul.hull.is_unscratched() { "Clean" } else { "Scraped" }
+}
+
+pub fn mark_text(mark: Mark?) -> Text {
+  Mark { cm_late, degrees_too_far } = mark else return "missed"
+  timing = if cm_late == 0 {
+    "on time"
+  } else {
+    "{cm_late.abs()} cm {if cm_late < 0 { "early" } else { "late" }}"
+  }
+
+  line = if degrees_too_far == 0 {
+    "on line"
+  } else {
+    "{degrees_too_far.abs()}° {if degrees_too_far < 0 { "short" } else { "too far" }}"
+  }
+
+  "{timing}, {line}"
 }
 
 // A title, and a line to go under it.

@@ -8,6 +8,13 @@ test percent_text {
   7    => "0.7%"
 }
 
+test mark_text {
+  none                                       => "missed"
+  Mark { cm_late: 0, degrees_too_far: 0 }    => "on time, on line"
+  Mark { cm_late: 24, degrees_too_far: -1 }  => "24 cm late, 1° short"
+  Mark { cm_late: -1, degrees_too_far: 180 } => "1 cm early, 180° too far"
+}
+
 fn report_on(hull: Hull) -> List<Text> {
   [inspection_title(hull), leak_report(hull), course_report(hull)]
 }
