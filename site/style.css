@@ -58,7 +58,7 @@ footer > button:not(.primary):hover { background: #e3cfa4 }
 
 /* What's over the canvas during play. Presses go through it to the canvas. */
 
-.panel, .prompt {
+.panel, .modes, .prompt {
   position: absolute;
   pointer-events: none;
   user-select: none;
@@ -121,6 +121,25 @@ footer > button:not(.primary):hover { background: #e3cfa4 }
 
 .tools .my-turn { width: auto; padding: 0 18px; border-radius: 22px; background: #b8372b }
 .tools button:hover { color: var(--yellow) }
+
+.modes {
+  top: calc(var(--edge) + 52px);
+  right: var(--edge);
+  display: grid;
+  justify-items: end;
+  gap: 4px;
+}
+
+.modes:empty { display: none }
+
+.modes p {
+  margin: 0;
+  padding: 3px 8px;
+  border-radius: 8px;
+  background: var(--yellow);
+  font-size: 0.85rem;
+  white-space: nowrap;
+}
 
 /* Cards. `Camera.beside_card` keeps the boat clear of them. */
 
@@ -236,6 +255,17 @@ footer > button:not(.primary):hover { background: #e3cfa4 }
 .other-house { display: grid; grid-template-columns: 1fr auto; gap: 8px }
 .other-house button { align-self: end }
 
+/* Dry runs */
+
+.turns { display: grid; grid-template-columns: repeat(auto-fit, minmax(160px, 1fr)); gap: 6px }
+.turns button { justify-content: start; background: #ecdcba; white-space: nowrap }
+.turns button:hover { background: #e3cfa4 }
+.turn-list button { min-height: 40px }
+
+.report .figures { justify-content: start; column-gap: 32px }
+.rings { margin: 0; padding: 0; font-size: 0.95rem; line-height: 1.35; list-style: none }
+.rings li { margin: 0 }
+
 @media (orientation: landscape) {
   .sheet {
     top: 50%;
@@ -285,6 +315,7 @@ footer > button:not(.primary):hover { background: #e3cfa4 }
 @media (max-width: 480px), (max-height: 440px) {
   .sheet { gap: 8px; padding: 12px 12px 0 }
   .sheet > footer { padding: 2px 0 12px }
+  .sheet > footer > button { padding-inline: 6px }
   .blueprint { padding: 6px 10px }
   .blueprint figcaption { column-gap: 8px }
   .awards { padding: 8px 4px }
@@ -310,6 +341,12 @@ footer > button:not(.primary):hover { background: #e3cfa4 }
   .inspection { grid-template-columns: 150px 1fr; align-items: center; column-gap: 16px }
   .inspection > :not(.blueprint, .figures) { grid-column: span 2 }
   .inspection .damage { height: 48px }
+}
+
+/* The briefing's four buttons go two by two, where three don't fit in a row. */
+
+@media (max-width: 374px) {
+  .how-to + footer > .primary { flex-basis: 50% }
 }
 
 /* There's no room for "My turn" between the gauge and the other tools, so it goes under them. */

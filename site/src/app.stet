@@ -12,6 +12,7 @@ import ./rules/voyage { Voyage }
 import ./sound
 import ./stage { Stage }
 import ./views/cards { Briefing, Inspection, Verdict }
+import ./views/practice { Report }
 import ./views/hud { HaulingHud, SailingHud }
 
 // These cover every handler and task. The clock gives the game the player's button.
@@ -80,7 +81,8 @@ view Page() {
     <Stage/>
     match game.phase {
       :briefing => <Briefing/>
-      :watching | :hauling => <HaulingHud/>
+      :watching | :practicing | :hauling => <HaulingHud/>
+      :reporting => if game.dry_run is some(run) { <Report run={run}/> }
       :inspecting => <Inspection/>
       :sailing => if game.voyage is some(voyage) { <SailingHud voyage={voyage}/> }
       :finished => if game.voyage is some(voyage) { <Verdict voyage={voyage}/> }

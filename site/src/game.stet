@@ -13,15 +13,16 @@ pub live basement = @play.basement
 live house_number = @basement.house
 pub live haul = @play.haul
 pub live voyage = @play.voyage
+pub live dry_run = @play.dry_run
 pub live phase = @play.phase
 pub live is_stand_in = @play.is_stand_in
 
 pub var is_paused = false
 
-// This goes up whenever the boat is put back in the workshop, or launched.
+// This goes up whenever the boat is put back in the workshop or before a turn, or launched.
 pub var scene_number = 0
 
-pub live is_moving = @phase is :watching | :hauling | :sailing
+pub live is_moving = @phase is :watching | :practicing | :hauling | :sailing
 pub live is_running = @is_moving and not @is_paused
 pub live place = @voyage?.place else Placement.of(@haul.carry.pose)
 
@@ -58,11 +59,17 @@ pub fn watch_route() {
   begin_scene()
 }
 
+pub fn practice(turn: Int) {
+  @play.practice(turn)
+  begin_scene()
+}
+
 pub fn launch() {
   if @play.launch() { begin_scene() }
 }
 
 pub fn start_again() {
+  if @dry_run is some(run) { return practice(run.turn) }
   if @phase == :sailing { launch() } else { start_hauling() }
 }
 

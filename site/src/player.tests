@@ -48,6 +48,7 @@ pub fn let_go(tab: BrowserTab, grip: Grip) {
 }
 
 pub fn doing(tab: BrowserTab) -> Text { tab.texts(css(".prompt strong")).join("") }
+pub fn modes(tab: BrowserTab) -> List<Text> { tab.texts(css(".modes p")) }
 pub fn figures(tab: BrowserTab) -> List<Text> { tab.texts(css(".figures dd")) }
 
 // The boat's x and y in centimeters and its angle in degrees, as the floor plan shows them.
@@ -65,15 +66,33 @@ pub fn haul_out_of_first_house(second_turn_after: Duration = 5300ms) -> BrowserT
   tab
 }
 
-// Each turn is a time to push and then a time to hold. The last is followed by pushing until out.
-pub fn haul_out(tab: BrowserTab, turns: [(Duration, Duration)]) {
-  tab.click("Start pushing")
+// Each turn is a time to push and then a time to hold.
+pub fn take_turns(tab: BrowserTab, turns: [(Duration, Duration)]) {
   for (push, hold) in turns {
     wait(push)
     hold_space(tab, hold)
   }
+}
 
+// The last turn is followed by pushing until out.
+pub fn haul_out(tab: BrowserTab, turns: [(Duration, Duration)]) {
+  tab.click("Start pushing")
+  take_turns(tab, turns)
   expect becomes_true(30s, () => tab.is_visible("Launch her"))
+}
+
+pub fn start_dry_run(turn: Str, address: Str = "/") -> BrowserTab {
+  tab = open_game(address)
+  tab.click("Dry run")
+  tab.click(turn)
+  tab
+}
+
+// Pushes on to the end of a dry run, and reads its report's heading, figures and rings.
+pub fn finish_dry_run(tab: BrowserTab, turns: [(Duration, Duration)]) -> List<Text> {
+  take_turns(tab, turns)
+  expect becomes_true(30s, () => tab.is_visible("Again"))
+  tab.texts(css(".sheet :is(h2, dd, li)"))
 }
 
 // Sails this hull by the rules alone, and makes the same presses on the page, a frame at a time.

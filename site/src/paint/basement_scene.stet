@@ -33,7 +33,7 @@ pub fn BasementScene.new(basement: Basement, haul: Haul) -> BasementScene {
     masonry: basement.plan.walls.masonry(wall_thickness),
     pivots: basement.plan.route.pivots(),
     sprite: BoatSprite(),
-    crew: Crew(haul),
+    crew: Crew(haul, basement.room_at(haul.carry.pose.mast()) == :workshop),
   }
 }
 

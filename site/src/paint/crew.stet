@@ -21,14 +21,18 @@ pub type Crew {
   footsteps: List<Vector> = [],
 }
 
-pub fn Crew.new(haul: Haul) -> Crew {
+pub fn Crew.new(haul: Haul, is_in_workshop: Bool) -> Crew {
   [first, second] = stances(haul)
+
+  // A dry run may start far from the workshop, and the builder has followed the boat there.
+  following = Placement.of(haul.carry.pose).spot(-footstep * F64(footsteps_behind), 0.0)
+  position = if is_in_workshop { Vector { x: -150.0, y: 135.0 } } else { following }
   Crew {
     helpers: [
       Helper { person: :neighbor, stance: first },
       Helper { person: :niece, stance: second },
     ],
-    builder: Placement { position: Vector { x: -150.0, y: 135.0 }, angle: -0.7 },
+    builder: Placement { position, angle: -0.7 },
   }
 }
 

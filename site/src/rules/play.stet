@@ -2,6 +2,7 @@
 // methods, so no handler can break its claims.
 import ./basement { Basement }
 import ./carry { Button }
+import ./dry_run { DryRun }
 import ./haul { Haul, is_in, is_on_route, stepped }
 import ./house { House }
 import ./logbook { Score }
@@ -10,12 +11,21 @@ import ./voyage { Voyage }
 // The last moment of a haul or a voyage stays on the screen for this long before its card appears.
 const lingering_ticks = 80
 
-pub type Phase = briefing | watching | hauling | inspecting | sailing | finished
+pub type Phase =
+  | briefing
+  | watching
+  | practicing
+  | reporting
+  | hauling
+  | inspecting
+  | sailing
+  | finished
 
 pub type Play {
   pub readonly basement: Basement,
   pub readonly haul: Haul,
   pub readonly voyage: Voyage? = none,
+  pub readonly dry_run: DryRun? = none,
   pub readonly phase: Phase = :briefing,
   // The address asked for a house that doesn't exist, and the briefing has to say so.
   pub readonly is_stand_in: Bool = false,
@@ -38,9 +48,18 @@ pub type Play {
   claim every method {
     if old @phase == :watching and @phase != :watching { @haul == Haul(@basement.plan) }
   }
+  // So does whoever leaves a dry run, whose boat is therefore never inspected, launched or scored.
+  claim (@dry_run is not none) == (@phase is :practicing | :reporting)
+  claim every method {
+    if old @dry_run is not none and @dry_run is none { @haul == Haul(@basement.plan) }
+  }
+  claim if @phase == :reporting { @dry_run?.is_over == true }
   // A haul changes only as the clock ticks, or by starting again, which gives the only new cells.
-  claim every method except [tick, watch_on, haul_on] {
-    @haul == old @haul or @haul == Haul(@basement.plan)
+  // Only a dry run starts anywhere but the workshop.
+  claim every method except [tick, watch_on, practice_on, haul_on] {
+    @haul == old @haul
+      or @haul == Haul(@basement.plan)
+      or (@dry_run is some(run) and @haul == Haul.partway(@basement.plan, run.start))
   }
 
 // A score, and the house where it was earned. Only `Play.tick` makes one.
@@ -77,9 +96,22 @@ pub fn Play.restart(edit self, phase: Phase) {
 
   @haul = Haul(@basement.plan)
   @voyage = none
+  @dry_run = none
   @phase = phase
   @is_stand_in = false
   @ticks_lingered = 0
+}
+
+// Abandons any other boat, and puts a whole one on the route before this turn.
+pub fn Play.practice(edit self, turn: Int) {
+  claim @phase == :practicing and @dry_run == DryRun(@basement, turn)
+  claim is_on_route(@haul, @basement.plan) and @haul.ticks == @basement.turns[turn - 1].from - 180
+
+  @restart(:briefing)
+  run = DryRun(@basement, turn)
+  @haul = Haul.partway(@basement.plan, run.start)
+  @dry_run = run
+  @phase = :practicing
 }
 
 // Returns false if the boat hasn't been hauled out.
@@ -107,8 +139,15 @@ pub fn Play.tick(edit self, button: Button) -> Award? {
 
   // The player gets no help from the recording, and his press is the one that moves the boat.
   claim if old @phase == :hauling { @haul == stepped(old @haul, button, @basement.plan) }
+  claim if old @dry_run is some(run) {
+    @haul == if run.is_over { old @haul } else { stepped(old @haul, button, @basement.plan) }
+  }
+
   claim if old @voyage is some(voyage) { identical(@voyage, some(sailed(voyage, button))) }
-  claim if old @phase is not (:watching | :hauling) { @haul == old @haul }
+  claim if old @phase is not (:watching | :practicing | :hauling) { @haul == old @haul }
+
+  // A dry run earns nothing, and leads only to its report.
+  claim if old @dry_run is not none { result is none and @phase is :practicing | :reporting }
 
   // The recording plays on until the boat is out.
   claim if old @phase == :watching and not old @haul.is_out {
@@ -117,6 +156,7 @@ pub fn Play.tick(edit self, button: Button) -> Award? {
 
   match @phase {
     :watching => @watch_on()
+    :practicing => @practice_on(button)
     :hauling => @haul_on(button)
     :sailing => return @sail_on(button)
     else => {}
@@ -133,6 +173,14 @@ fn Play.watch_on(edit self) {
   } else if has_lingered(edit @ticks_lingered) {
     @restart(:briefing)
   }
+}
+
+fn Play.practice_on(edit self, button: Button) {
+  proved require @phase == :practicing
+
+  edit run = @dry_run else return
+  run.step(edit @haul, button, @basement.plan)
+  if run.is_over and has_lingered(edit @ticks_lingered) { @phase = :reporting }
 }
 
 fn Play.haul_on(edit self, button: Button) {

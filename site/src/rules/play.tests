@@ -45,3 +45,23 @@ test "a boat can't be launched from the basement" {
   _ = play.tick(:up)
   expect not play.launch() and play.voyage is none
 }
+
+test "a dry run that reaches the garden earns nothing, and its boat can't be launched" {
+  var play = Play(1)
+  play.practice(2)
+  for button in List.filled(180, Button.up)
+      + List.filled(126, Button.down)
+      + List.filled(500, Button.up) {
+    expect play.tick(button) is none and not play.launch()
+  }
+
+  expect play.haul.is_out and play.phase == :reporting
+  play.restart(:briefing)
+  expect play == Play(1)
+}
+
+test "a dry run abandons a boat that was hauled out" {
+  var play = hauled_out(1)
+  play.practice(1)
+  expect not play.haul.is_out and not play.launch()
+}

@@ -1,4 +1,5 @@
 // What the page says about a haul, a hull and a voyage.
+import ./basement { Basement }
 import ./haul { Haul }
 import ./hull { Hull }
 import ./pond { marks }
@@ -41,6 +42,10 @@ pub fn course_report(hull: Hull) -> Text {
   if hull.is_unscratched() { return "True" }
   veer = veer_of(hull)
   if veer.abs() < 15 { "Wanders" } else if veer < 0 { "Veers left" } else { "Veers right" }
+}
+
+pub fn turn_name(basement: Basement, turn: Int) -> Text {
+  "Turn {turn}, {basement.room_of(turn).kind.label}"
 }
 
 pub fn dry_run_title(haul: Haul) -> Text {

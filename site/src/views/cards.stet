@@ -9,6 +9,7 @@ import ../rules/voyage { Voyage }
 import ../rules/wording { course_report, inspection_title, leak_report, percent_text, verdict }
 import ./diagrams { Damage, FloorPlan }
 import ./houses { HousePicker, Stars }
+import ./practice { ChooseTurn }
 
 pub view Briefing() {
   <section class="sheet" aria-label="Before you start">
@@ -49,6 +50,7 @@ pub view Briefing() {
     <footer>
       <button class="primary" autofocus on.click={game.start_hauling()}>"Start pushing"</button>
       <button on.click={game.watch_route()}>"Watch it done"</button>
+      <ChooseTurn/>
       <ChooseHouse/>
     </footer>
   </section>

@@ -13,12 +13,10 @@ pub view HaulingHud() {
     <FloorPlan basement={game.basement} boat={game.place}/>
     <p>{game.basement.room_at(game.haul.carry.pose.mast()).label}</p>
   </section>
-  <Prompt
-    words={
-      if game.phase == :watching { watching_words(game.haul) } else { hauling_words(game.haul) }
-    }
-    is_held={game.haul.carry.swing is not none}
-  />
+  <section class="modes">
+    if game.dry_run is some(run) { <p>"Dry run: turn {run.turn} of {game.basement.turns.size}"</p> }
+  </section>
+  <Prompt words={basement_words()} is_held={game.haul.carry.swing is not none}/>
 }
 
 pub view SailingHud(voyage: Voyage) {
@@ -53,6 +51,12 @@ view Gauges(hull: Hull) {
 // to do next.
 view Prompt(words: (Text, Text), is_held: Bool) {
   <p class="prompt" class.held={is_held}><strong>{words.0}</strong><span>{words.1}</span></p>
+}
+
+fn basement_words() -> (Text, Text) {
+  if game.phase == :watching { return watching_words(game.haul) }
+  if game.dry_run?.is_over != true { return hauling_words(game.haul) }
+  (if game.haul.headway == :stuck { "Stuck" } else { "Through!" }, "End of the dry run")
 }
 
 fn watching_words(haul: Haul) -> (Text, Text) {

@@ -1,0 +1,51 @@
+// Choosing a turn for a dry run, and the report on it.
+import widgets/dialog { Dialog }
+import ../game
+import ../rules/dry_run { DryRun }
+import ../rules/wording { dry_run_title, mark_text, percent_text, turn_name }
+import ./diagrams { Damage }
+
+pub view ChooseTurn() {
+  var is_choosing = false
+
+  <button on.click={@is_choosing = true}>"Dry run"</button>
+  if @is_choosing { <TurnList on.close={@is_choosing = false}/> }
+}
+
+view TurnList(on.close) {
+  <Dialog class="turn-list" aria-label="Turns" on.close={on.close()}>
+    <h2>"Practice a turn"</h2>
+    <div class="turns">
+      for turn in 1..=game.basement.turns.size {
+        <button on.click={game.practice(turn)}>{turn_name(game.basement, turn)}</button>
+      }
+    </div>
+    <footer><button on.click={on.close()}>"Close"</button></footer>
+  </Dialog>
+}
+
+pub view Report(run: DryRun) {
+  live hull = game.haul.hull
+
+  <section class="sheet inspection report" aria-label="The report">
+    <header>
+      <h2>{dry_run_title(game.haul)}</h2>
+      <p>{turn_name(game.basement, run.turn)}</p>
+    </header>
+    <figure class="blueprint"><Damage hull={@hull}/></figure>
+    <dl class="figures">
+      <div><dt>"Hull"</dt><dd>{percent_text(@hull.thousandths_left())}</dd></div>
+      <div><dt>"Leaks"</dt><dd>{@hull.leaks().size}</dd></div>
+    </dl>
+    <ul class="rings">
+      for index, mark in run.marks() key index { <li>"Ring {index + 1}: {mark_text(mark)}"</li> }
+    </ul>
+    <footer>
+      <button class="primary" autofocus on.click={game.start_again()}>"Again"</button>
+      if run.turn < game.basement.turns.size {
+        <button on.click={game.practice(run.turn + 1)}>"Next turn"</button>
+      }
+      <button on.click={game.give_up()}>"Back to the workshop"</button>
+    </footer>
+  </section>
+}
