@@ -12,8 +12,8 @@ import ./rules/voyage { Voyage }
 import ./sound
 import ./stage { Stage }
 import ./views/cards { Briefing, Inspection, Verdict }
-import ./views/practice { Report }
 import ./views/hud { HaulingHud, SailingHud }
+import ./views/practice { PracticeWorstTurn, Report }
 
 // These cover every handler and task. The clock gives the game the player's button.
 claim before Play.tick(_, pressed) { button.read returned pressed }
@@ -130,6 +130,7 @@ view Paused() {
     <p>"The boat can wait. It has had plenty of practice."</p>
     <footer>
       <button on.click={game.give_up()}>"Back to the workshop"</button>
+      <PracticeWorstTurn/>
       <button class="primary" autofocus on.click={game.resume()}>"Carry on"</button>
     </footer>
   </Dialog>

@@ -14,6 +14,7 @@ live house_number = @basement.house
 pub live haul = @play.haul
 pub live voyage = @play.voyage
 pub live dry_run = @play.dry_run
+pub live worst_turn = @play.worst_turn()
 pub live phase = @play.phase
 pub live is_stand_in = @play.is_stand_in
 

@@ -6,6 +6,7 @@ import ./dry_run { DryRun }
 import ./haul { Haul, is_in, is_on_route, stepped }
 import ./house { House }
 import ./logbook { Score }
+import ./losses { Losses }
 import ./voyage { Voyage }
 
 // The last moment of a haul or a voyage stays on the screen for this long before its card appears.
@@ -24,6 +25,7 @@ pub type Phase =
 pub type Play {
   pub readonly basement: Basement,
   pub readonly haul: Haul,
+  losses: Losses,
   pub readonly voyage: Voyage? = none,
   pub readonly dry_run: DryRun? = none,
   pub readonly phase: Phase = :briefing,
@@ -54,6 +56,8 @@ pub type Play {
     if old @dry_run is not none and @dry_run is none { @haul == Haul(@basement.plan) }
   }
   claim if @phase == :reporting { @dry_run?.is_over == true }
+  // Each cell that a real haul has lost counts against one turn, and no earlier haul's cell does.
+  claim if @phase is :hauling | :inspecting { @losses.cells.sum() == @haul.hull.lost.size }
   // A haul changes only as the clock ticks, or by starting again, which gives the only new cells.
   // Only a dry run starts anywhere but the workshop.
   claim every method except [tick, watch_on, practice_on, haul_on] {
@@ -70,7 +74,7 @@ pub fn Play.new(house: House) -> Play {
   claim result.haul == Haul(result.basement.plan)
 
   basement = Basement(house)
-  Play { haul: Haul(basement.plan), basement }
+  Play { haul: Haul(basement.plan), losses: Losses(basement), basement }
 }
 
 // Begins a visit. `asked` is what the address gives as the house, which is empty if it gives none.
@@ -95,6 +99,7 @@ pub fn Play.restart(edit self, phase: Phase) {
   claim @phase == phase and @haul == Haul(@basement.plan)
 
   @haul = Haul(@basement.plan)
+  @losses = Losses(@basement)
   @voyage = none
   @dry_run = none
   @phase = phase
@@ -112,6 +117,14 @@ pub fn Play.practice(edit self, turn: Int) {
   @haul = Haul.partway(@basement.plan, run.start)
   @dry_run = run
   @phase = :practicing
+}
+
+// The turn to offer a dry run of.
+pub fn Play.worst_turn(self) -> Int? {
+  claim (result is not none)
+    == (@phase is :hauling | :inspecting and not @haul.hull.lost.is_empty())
+
+  if @phase is :hauling | :inspecting { @losses.worst_turn() } else { none }
 }
 
 // Returns false if the boat hasn't been hauled out.
@@ -186,7 +199,9 @@ fn Play.practice_on(edit self, button: Button) {
 fn Play.haul_on(edit self, button: Button) {
   proved require @phase == :hauling
 
+  lost_before = @haul.hull.lost.size
   @haul.step(button, @basement.plan)
+  @losses.note(@basement, @haul.carry.pose.mast(), @haul.hull.lost.size - lost_before)
   if @haul.is_out and has_lingered(edit @ticks_lingered) { @phase = :inspecting }
 }
 

@@ -65,3 +65,26 @@ test "a dry run abandons a boat that was hauled out" {
   play.practice(1)
   expect not play.haul.is_out and not play.launch()
 }
+
+// Each turn is a number of ticks to push and then to hold.
+fn take_turns(edit play: Play, turns: [(Int, Int)]) {
+  for (push, hold) in turns {
+    for _ in 0..push { _ = play.tick(:up) }
+    for _ in 0..hold { _ = play.tick(:down) }
+  }
+}
+
+test "each haul counts its own losses, and a voyage or a dry run has no turn to offer" {
+  var play = Play(1)
+  play.restart(:hauling)
+  take_turns(edit play, [(330, 126), (294, 126), (900, 0)])
+  expect play.losses.cells == [0, 175] and play.worst_turn() == 2
+  expect play.launch() and play.worst_turn() is none
+  play.restart(:hauling)
+  expect play.worst_turn() is none
+  take_turns(edit play, [(306, 126), (318, 126), (900, 0)])
+  expect play.losses.cells == [1026, 398] and play.worst_turn() == 1
+  play.practice(1)
+  take_turns(edit play, [(300, 0)])
+  expect not play.haul.hull.is_unscratched() and play.worst_turn() is none
+}

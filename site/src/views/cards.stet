@@ -9,7 +9,7 @@ import ../rules/voyage { Voyage }
 import ../rules/wording { course_report, inspection_title, leak_report, percent_text, verdict }
 import ./diagrams { Damage, FloorPlan }
 import ./houses { HousePicker, Stars }
-import ./practice { ChooseTurn }
+import ./practice { ChooseTurn, PracticeWorstTurn }
 
 pub view Briefing() {
   <section class="sheet" aria-label="Before you start">
@@ -77,6 +77,7 @@ pub view Inspection() {
     <footer>
       <button class="primary" autofocus on.click={game.launch()}>"Launch her"</button>
       <button on.click={game.start_hauling()}>"Try the basement again"</button>
+      <PracticeWorstTurn/>
     </footer>
   </section>
 }

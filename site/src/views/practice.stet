@@ -24,6 +24,13 @@ view TurnList(on.close) {
   </Dialog>
 }
 
+// This shows once a real haul has lost something.
+pub view PracticeWorstTurn() {
+  if game.worst_turn is some(turn) {
+    <button on.click={game.practice(turn)}>"Dry run turn {turn}"</button>
+  }
+}
+
 pub view Report(run: DryRun) {
   live hull = game.haul.hull
 

@@ -1,6 +1,7 @@
 import test_tabs { BrowserTab, becomes_true, css, wait }
 import ../player {
   boat_on_plan, doing, figures, finish_dry_run, hold_space, modes, open_game, start_dry_run,
+  start_pushing, take_turns,
 }
 
 with test_tabs
@@ -110,4 +111,38 @@ test "the list can be closed, and only a dry run drops the word about a missing 
   tab.click("Pause")
   tab.click("Back to the workshop")
   expect tab.count(css(".missing-house")) == 0 and boat_on_plan(tab) == (0, 0, 0)
+}
+
+fn offers(tab: BrowserTab) -> List<Text> { tab.texts(css("button", showing: "Dry run turn")) }
+
+test "a haul that has lost something offers its worst turn in the inspection" {
+  set_time_limit(300s)
+  tab = start_pushing()
+  wait(1s)
+  tab.press("p")
+  expect tab.is_visible("Tea break") and offers(tab) == []
+  tab.click("Carry on")
+  take_turns(tab, [(4500ms, 2100ms), (4900ms, 2100ms)])
+  expect becomes_true(30s, () => tab.is_visible("Launch her"))
+  expect figures(tab)[..2] == ["90.2%", "4"] and offers(tab) == ["Dry run turn 2"]
+  tab.click("Dry run turn 2")
+  expect modes(tab) == ["Dry run: turn 2 of 2"] and figures(tab) == ["100%", "0"]
+
+  // The dry run's own losses are offered nothing, and the haul is gone.
+  wait(3500ms)
+  tab.press("p")
+  expect figures(tab)[0] != "100%" and offers(tab) == []
+  tab.click("Back to the workshop")
+  expect boat_on_plan(tab) == (0, 0, 0)
+}
+
+test "the pause offers the turn that lost most, though it wasn't the latest" {
+  set_time_limit(300s)
+  tab = start_pushing()
+  take_turns(tab, [(5100ms, 2100ms), (5300ms, 2100ms)])
+  wait(15s)
+  tab.press("p")
+  expect figures(tab)[0] == "20.9%" and offers(tab) == ["Dry run turn 1"]
+  tab.click("Dry run turn 1")
+  expect finish_dry_run(tab, [(3s, 2100ms)]) == ["Clean", "100%", "0", "Ring 1: on time, on line"]
 }
