@@ -262,6 +262,9 @@ footer > button:not(.primary):hover { background: #e3cfa4 }
 .turns button:hover { background: #e3cfa4 }
 .turn-list button { min-height: 40px }
 
+.half-pace { align-items: center; min-height: 40px; white-space: nowrap }
+.turn-list .half-pace { margin-right: auto }
+
 .report .figures { justify-content: start; column-gap: 32px }
 .rings { margin: 0; padding: 0; font-size: 0.95rem; line-height: 1.35; list-style: none }
 .rings li { margin: 0 }

@@ -13,10 +13,10 @@ import ./sound
 import ./stage { Stage }
 import ./views/cards { Briefing, Inspection, Verdict }
 import ./views/hud { HaulingHud, SailingHud }
-import ./views/practice { PracticeWorstTurn, Report }
+import ./views/practice { HalfPace, PracticeWorstTurn, Report }
 
 // These cover every handler and task. The clock gives the game the player's button.
-claim before Play.tick(_, pressed) { button.read returned pressed }
+claim before Play.tick(_, pressed, _) { button.read returned pressed }
 
 // A button that's held is forgotten only when the window can't hear it being let go.
 claim never uses button.release_all except [game.pause_when_away]
@@ -128,6 +128,7 @@ view Paused() {
   <Dialog aria-label="Paused" on.keydown={ignore_repeat(event)} on.close={game.resume()}>
     <h2>"Tea break"</h2>
     <p>"The boat can wait. It has had plenty of practice."</p>
+    if game.phase is :practicing | :hauling { <HalfPace/> }
     <footer>
       <button on.click={game.give_up()}>"Back to the workshop"</button>
       <PracticeWorstTurn/>

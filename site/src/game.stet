@@ -2,7 +2,7 @@
 import router
 import ./button
 import ./records
-import ./rules/carry { ticks_a_second }
+import ./rules/carry { Pace }
 import ./rules/house { House }
 import ./rules/play { Play }
 import ./rules/vector { Placement }
@@ -15,10 +15,15 @@ pub live haul = @play.haul
 pub live voyage = @play.voyage
 pub live dry_run = @play.dry_run
 pub live worst_turn = @play.worst_turn()
+pub live hauled_at = @play.hauled_at
 pub live phase = @play.phase
 pub live is_stand_in = @play.is_stand_in
 
 pub var is_paused = false
+
+// The switch is kept outside the Play, so that it stays as it's set in any house.
+pub var chosen_pace = Pace.full
+pub live pace = @play.pace(@chosen_pace)
 
 // This goes up whenever the boat is put back in the workshop or before a turn, or launched.
 pub var scene_number = 0
@@ -31,7 +36,10 @@ pub live place = @voyage?.place else Placement.of(@haul.carry.pose)
 var last_place = @place
 var part_tick = 0.0
 
-pub fn shown_place() -> Placement { @last_place.toward(@place, @part_tick) }
+// That part is in thousandths, so that milliseconds add up to the same ticks at either pace.
+const whole_tick = 1000.0
+
+pub fn shown_place() -> Placement { @last_place.toward(@place, @part_tick / whole_tick) }
 
 // The address always has the house's number, so that it can be sent to a friend. Back can bring an
 // earlier address without loading the page again, so this follows the address too.
@@ -79,6 +87,8 @@ pub fn give_up() {
   begin_scene()
 }
 
+pub fn choose_pace(chosen: Pace) { @chosen_pace = chosen }
+
 pub fn pause() { @is_paused = @is_moving }
 
 pub fn resume() {
@@ -89,6 +99,7 @@ pub fn resume() {
 
 fn begin_scene() {
   @scene_number += 1
+  @part_tick = 0.0
   resume()
 }
 
@@ -109,10 +120,10 @@ task keep_time {
     now = await Window.next_frame()
 
     // After a stall, the boat mustn't leap ahead of the player.
-    @part_tick += min(now - last_frame, 100.0) * F64(ticks_a_second) / 1000.0
+    @part_tick += min(now - last_frame, 100.0) * F64(@pace.ticks_a_second)
     last_frame = now
-    while @part_tick >= 1.0 {
-      @part_tick -= 1.0
+    while @part_tick >= whole_tick {
+      @part_tick -= whole_tick
       if @is_running { tick() }
     }
   }
@@ -120,7 +131,7 @@ task keep_time {
 
 fn tick() {
   @last_place = @place
-  if @play.tick(button.read()) is some(award) { records.note_score(award) }
+  if @play.tick(button.read(), @pace) is some(award) { records.note_score(award) }
 
   // A card has come up. If that's the briefing, the recording has put the boat back.
   if @phase == :briefing { begin_scene() } else if not @is_moving { resume() }

@@ -6,6 +6,12 @@ import ./pose { Pose, is_ahead_of, is_turned_from }
 
 pub const ticks_a_second = 60
 
+// Half pace only slows the clock. A tick does the same at either.
+pub table Pace | ticks_a_second: Int {
+  full | ticks_a_second
+  half | ticks_a_second / 2
+}
+
 // How far the boat goes in a tick of pushing.
 pub const stride = 2 * cm
 const straining_stride = stride / 3

@@ -1,5 +1,6 @@
 // The stars that a voyage earns, and the best that has been done in each house.
 import json { Json }
+import ./carry { Pace }
 import ./house { House }
 import ./voyage { Voyage }
 
@@ -9,27 +10,29 @@ pub table Star | label: Str {
   unscratched  | "Not a scratch"
 }
 
-pub fn Star.is_earned_by(self, voyage: Voyage) -> Bool {
+pub fn Star.is_earned_by(self, voyage: Voyage, hauled_at: Pace) -> Bool {
   voyage.outcome == :home and match self {
     :home => true
     :watertight => voyage.leaks.is_empty()
-    :unscratched => voyage.hull.is_unscratched()
+    :unscratched => voyage.hull.is_unscratched() and hauled_at == :full
   }
 }
 
 pub data Score { stars: Int where 0 <= it <= 3, thousandths_left: Int where 0 <= it <= 1000 }
 pub Score is Json
 
-pub fn Score.of(voyage: Voyage) -> Score {
-  // There are no stars without getting home, one with a leak, and three only without a scratch.
+pub fn Score.of(voyage: Voyage, hauled_at: Pace) -> Score {
+  // There are no stars without getting home, one with a leak, and three only without a scratch
+  // and at full pace.
   spec is_breached = voyage.hull.lost.any(cell => cell.compartment is not none)
   claim (result.stars == 0) == (voyage.outcome != :home)
   claim (result.stars == 1) == (voyage.outcome == :home and is_breached)
-  claim (result.stars == 3) == (voyage.outcome == :home and voyage.hull.lost.is_empty())
+  claim (result.stars == 3)
+    == (voyage.outcome == :home and voyage.hull.lost.is_empty() and hauled_at == :full)
   claim result.thousandths_left == voyage.hull.kept.size * 1000 / 1802
 
   Score {
-    stars: Star.all.count(star => star.is_earned_by(voyage)),
+    stars: Star.all.count(star => star.is_earned_by(voyage, hauled_at)),
     thousandths_left: voyage.hull.thousandths_left(),
   }
 }

@@ -1,7 +1,7 @@
 // The game at one house, from its briefing to its verdict. The page can change it only by these
 // methods, so no handler can break its claims.
 import ./basement { Basement }
-import ./carry { Button }
+import ./carry { Button, Pace }
 import ./dry_run { DryRun }
 import ./haul { Haul, is_in, is_on_route, stepped }
 import ./house { House }
@@ -26,6 +26,8 @@ pub type Play {
   pub readonly basement: Basement,
   pub readonly haul: Haul,
   losses: Losses,
+  // This is half if the boat has moved at half pace since it left the workshop, however briefly.
+  pub readonly hauled_at: Pace = :full,
   pub readonly voyage: Voyage? = none,
   pub readonly dry_run: DryRun? = none,
   pub readonly phase: Phase = :briefing,
@@ -58,6 +60,12 @@ pub type Play {
   claim if @phase == :reporting { @dry_run?.is_over == true }
   // Each cell that a real haul has lost counts against one turn, and no earlier haul's cell does.
   claim if @phase is :hauling | :inspecting { @losses.cells.sum() == @haul.hull.lost.size }
+  // Only a new boat is rid of half pace, so sailing the same one again doesn't help.
+  claim every method {
+    if old @hauled_at == :half and @hauled_at == :full {
+      @phase is :briefing | :watching | :practicing or @haul == Haul(@basement.plan)
+    }
+  }
   // A haul changes only as the clock ticks, or by starting again, which gives the only new cells.
   // Only a dry run starts anywhere but the workshop.
   claim every method except [tick, watch_on, practice_on, haul_on] {
@@ -96,10 +104,11 @@ pub fn Play.open(asked: Str, remembered: House) -> Play {
 // Puts a whole boat in the workshop.
 pub fn Play.restart(edit self, phase: Phase) {
   proved require phase is :briefing | :watching | :hauling
-  claim @phase == phase and @haul == Haul(@basement.plan)
+  claim @phase == phase and @haul == Haul(@basement.plan) and @hauled_at == :full
 
   @haul = Haul(@basement.plan)
   @losses = Losses(@basement)
+  @hauled_at = :full
   @voyage = none
   @dry_run = none
   @phase = phase
@@ -143,11 +152,20 @@ pub fn Play.launch(edit self) -> Bool {
   true
 }
 
-pub fn Play.tick(edit self, button: Button) -> Award? {
+// The pace to run the clock at, given how the player has set the switch.
+pub fn Play.pace(self, chosen: Pace) -> Pace {
+  claim (result == :half) == (chosen == :half and @phase is :practicing | :hauling)
+
+  if @phase is :practicing | :hauling { chosen } else { :full }
+}
+
+pub fn Play.tick(edit self, button: Button, pace: Pace) -> Award? {
   // There's an award in just the tick that a voyage ends, for that voyage and this house.
   claim (result is not none) == (old @voyage?.outcome == :afloat and @voyage?.outcome != :afloat)
   claim if result is some(award) {
-    award.house == @basement.house and @voyage is some(voyage) and award.score == Score.of(voyage)
+    award.house == @basement.house
+      and @voyage is some(voyage)
+      and award.score == Score.of(voyage, @hauled_at)
   }
 
   // The player gets no help from the recording, and his press is the one that moves the boat.
@@ -158,6 +176,12 @@ pub fn Play.tick(edit self, button: Button) -> Award? {
 
   claim if old @voyage is some(voyage) { identical(@voyage, some(sailed(voyage, button))) }
   claim if old @phase is not (:watching | :practicing | :hauling) { @haul == old @haul }
+
+  // One tick of hauling at half pace counts, and nothing else does.
+  spec is_slowed = old @phase == :hauling and not old @haul.is_out and pace == :half
+  claim if old @phase != :watching {
+    @hauled_at == if is_slowed { :half } else { old @hauled_at }
+  }
 
   // A dry run earns nothing, and leads only to its report.
   claim if old @dry_run is not none { result is none and @phase is :practicing | :reporting }
@@ -170,7 +194,7 @@ pub fn Play.tick(edit self, button: Button) -> Award? {
   match @phase {
     :watching => @watch_on()
     :practicing => @practice_on(button)
-    :hauling => @haul_on(button)
+    :hauling => @haul_on(button, pace)
     :sailing => return @sail_on(button)
     else => {}
   }
@@ -196,9 +220,10 @@ fn Play.practice_on(edit self, button: Button) {
   if run.is_over and has_lingered(edit @ticks_lingered) { @phase = :reporting }
 }
 
-fn Play.haul_on(edit self, button: Button) {
+fn Play.haul_on(edit self, button: Button, pace: Pace) {
   proved require @phase == :hauling
 
+  if pace == :half and not @haul.is_out { @hauled_at = :half }
   lost_before = @haul.hull.lost.size
   @haul.step(button, @basement.plan)
   @losses.note(@basement, @haul.carry.pose.mast(), @haul.hull.lost.size - lost_before)
@@ -213,7 +238,11 @@ fn Play.sail_on(edit self, button: Button) -> Award? {
   voyage.step(button)
   if voyage.outcome == :afloat { return none }
   if has_lingered(edit @ticks_lingered) { @phase = :finished }
-  if was_afloat { Award { house: @basement.house, score: Score.of(voyage) } } else { none }
+  if was_afloat {
+    Award { house: @basement.house, score: Score.of(voyage, @hauled_at) }
+  } else {
+    none
+  }
 }
 
 // Counts a tick of waiting.

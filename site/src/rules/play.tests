@@ -4,15 +4,15 @@ import ./samples { good_helm }
 fn hauled_out(house: House) -> Play {
   var play = Play(house)
   play.restart(:hauling)
-  for button in copy play.basement.plan.route.buttons { expect play.tick(button) is none }
-  for _ in 0..80 { expect play.tick(:up) is none }
+  for button in copy play.basement.plan.route.buttons { expect play.tick(button, :full) is none }
+  for _ in 0..80 { expect play.tick(:up, :full) is none }
   play
 }
 
 fn sail_to_the_end(edit play: Play) -> List<Award> {
   var awards = List<Award>()
   while play.phase == :sailing {
-    if play.tick(play.voyage.map(good_helm) else :up) is some(award) { awards.push(award) }
+    if play.tick(play.voyage.map(good_helm) else :up, :full) is some(award) { awards.push(award) }
   }
 
   awards
@@ -25,16 +25,19 @@ test "each voyage earns one award, for its own house" {
     expect play.launch()
     expect sail_to_the_end(edit play)
       == [Award { house: 2, score: Score { stars: 3, thousandths_left: 1000 } }]
-    expect play.phase == :finished and play.tick(:down) is none
+    expect play.phase == :finished and play.tick(:down, :full) is none
   }
 }
 
 test "watching ignores the button, gets out whole, and goes back to the briefing with no award" {
   var play = Play(each(1, 12, 999))
   play.restart(:watching)
-  while not play.haul.is_out { expect play.tick(:down) is none }
+  while not play.haul.is_out { expect play.tick(:down, :full) is none }
   expect play.haul.hull.is_unscratched() and not play.launch()
-  for _ in 0..80 { expect play.phase == :watching and play.tick(:down) is none }
+  for _ in 0..80 {
+    expect play.phase == :watching and play.tick(:down, :full) is none
+  }
+
   expect play == Play(play.basement.house)
 }
 
@@ -42,7 +45,7 @@ test "a boat can't be launched from the basement" {
   var play = Play(1)
   expect not play.launch()
   play.restart(:hauling)
-  _ = play.tick(:up)
+  _ = play.tick(:up, :full)
   expect not play.launch() and play.voyage is none
 }
 
@@ -52,7 +55,7 @@ test "a dry run that reaches the garden earns nothing, and its boat can't be lau
   for button in List.filled(180, Button.up)
       + List.filled(126, Button.down)
       + List.filled(500, Button.up) {
-    expect play.tick(button) is none and not play.launch()
+    expect play.tick(button, :full) is none and not play.launch()
   }
 
   expect play.haul.is_out and play.phase == :reporting
@@ -69,8 +72,8 @@ test "a dry run abandons a boat that was hauled out" {
 // Each turn is a number of ticks to push and then to hold.
 fn take_turns(edit play: Play, turns: [(Int, Int)]) {
   for (push, hold) in turns {
-    for _ in 0..push { _ = play.tick(:up) }
-    for _ in 0..hold { _ = play.tick(:down) }
+    for _ in 0..push { _ = play.tick(:up, :full) }
+    for _ in 0..hold { _ = play.tick(:down, :full) }
   }
 }
 
@@ -87,4 +90,27 @@ test "each haul counts its own losses, and a voyage or a dry run has no turn to 
   play.practice(1)
   take_turns(edit play, [(300, 0)])
   expect not play.haul.hull.is_unscratched() and play.worst_turn() is none
+}
+
+test "one tick of hauling at half pace costs the third star on every voyage, until a new haul" {
+  var play = Play(1)
+  play.restart(:hauling)
+  _ = play.tick(:up, :half)
+  take_turns(edit play, [(329, 126), (318, 126), (900, 0)])
+  for _ in 0..2 {
+    expect play.launch() and play.pace(:half) == :full
+    expect sail_to_the_end(edit play)[0].score == Score { stars: 2, thousandths_left: 1000 }
+  }
+
+  play.restart(:hauling)
+  expect play.hauled_at == :full
+}
+
+test "half pace costs nothing once the boat is out" {
+  var play = Play(1)
+  play.restart(:hauling)
+  take_turns(edit play, [(330, 126), (318, 126)])
+  while not play.haul.is_out { _ = play.tick(:up, :full) }
+  while play.phase == :hauling { _ = play.tick(:up, :half) }
+  expect play.launch() and sail_to_the_end(edit play)[0].score.stars == 3
 }

@@ -1,7 +1,9 @@
 // What the page says about a haul, a hull and a voyage.
 import ./basement { Basement }
+import ./carry { Pace }
 import ./haul { Haul }
 import ./hull { Hull }
+import ./logbook { Score }
 import ./pond { marks }
 import ./ring { Mark }
 import ./voyage { Voyage, veer_of }
@@ -93,4 +95,13 @@ pub fn verdict(voyage: Voyage) -> (Text, Text) {
   if voyage.leaks.is_empty() { return ("Home and dry", "The scrapes give her character.") }
   if voyage.percent_full() == 0 { return ("Home and damp", "The bucket kept up, just.") }
   ("Home and damp", "She came in {voyage.percent_full()}% full of pond, but she came in.")
+}
+
+pub fn pace_remark(voyage: Voyage, hauled_at: Pace) -> Text? {
+  // It's said just when the pace is all that stood between the boat and its third star.
+  claim (result is not none)
+    == (hauled_at == :half and voyage.outcome == :home and voyage.hull.lost.is_empty())
+
+  if Score.of(voyage, hauled_at) == Score.of(voyage, :full) { return none }
+  "Half pace earns two stars at most."
 }

@@ -40,3 +40,10 @@ test "the verdict says how the voyage ended" {
   expect verdict_without(rect_in_cm(-40, 40, 40, 90)).1.contains("% full of pond")
   expect verdict_without(rect_in_cm(-200, -40, 200, 90)).1.starts_with("She sank short of buoy 1.")
 }
+
+test "the verdict mentions half pace only if that cost a star" {
+  whole = sailed_well(Hull())
+  expect pace_remark(whole, :half) == "Half pace earns two stars at most."
+  expect pace_remark(whole, :full) is none
+  expect pace_remark(sailed_well(hull_without([rect_in_cm(-16, 52, -12, 90)])), :half) is none
+}

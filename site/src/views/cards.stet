@@ -6,7 +6,9 @@ import ../records
 import ../rules/house { House, turn_count }
 import ../rules/logbook { Star }
 import ../rules/voyage { Voyage }
-import ../rules/wording { course_report, inspection_title, leak_report, percent_text, verdict }
+import ../rules/wording {
+  course_report, inspection_title, leak_report, pace_remark, percent_text, verdict,
+}
 import ./diagrams { Damage, FloorPlan }
 import ./houses { HousePicker, Stars }
 import ./practice { ChooseTurn, PracticeWorstTurn }
@@ -90,15 +92,16 @@ pub view Verdict(voyage: Voyage) {
     <header><h2>{@words.0}</h2><p>{@words.1}</p></header>
     <ul class="awards">
       for star in Star.all {
-        <li class.earned={star.is_earned_by(voyage)}>
+        <li class.earned={star.is_earned_by(voyage, game.hauled_at)}>
           <Icon name={icons.star}/>
           <span class="sr-only">
-            if star.is_earned_by(voyage) { "Earned: " } else { "Missed: " }
+            if star.is_earned_by(voyage, game.hauled_at) { "Earned: " } else { "Missed: " }
           </span>
           {star.label}
         </li>
       }
     </ul>
+    if pace_remark(voyage, game.hauled_at) is some(remark) { <p>{remark}</p> }
     <dl class="figures">
       <div><dt>"Hull"</dt><dd>{percent_text(voyage.hull.thousandths_left())}</dd></div>
       <div><dt>"Leaks"</dt><dd>{voyage.leaks.size}</dd></div>

@@ -15,6 +15,7 @@ pub view HaulingHud() {
   </section>
   <section class="modes">
     if game.dry_run is some(run) { <p>"Dry run: turn {run.turn} of {game.basement.turns.size}"</p> }
+    if game.pace == :half { <p>"Half pace"</p> }
   </section>
   <Prompt words={basement_words()} is_held={game.haul.carry.swing is not none}/>
 }

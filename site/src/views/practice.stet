@@ -1,4 +1,4 @@
-// Choosing a turn for a dry run, and the report on it.
+// The ways to learn a house: dry runs, their reports, and half pace.
 import widgets/dialog { Dialog }
 import ../game
 import ../rules/dry_run { DryRun }
@@ -20,7 +20,7 @@ view TurnList(on.close) {
         <button on.click={game.practice(turn)}>{turn_name(game.basement, turn)}</button>
       }
     </div>
-    <footer><button on.click={on.close()}>"Close"</button></footer>
+    <footer><HalfPace/><button on.click={on.close()}>"Close"</button></footer>
   </Dialog>
 }
 
@@ -47,6 +47,7 @@ pub view Report(run: DryRun) {
     <ul class="rings">
       for index, mark in run.marks() key index { <li>"Ring {index + 1}: {mark_text(mark)}"</li> }
     </ul>
+    <HalfPace/>
     <footer>
       <button class="primary" autofocus on.click={game.start_again()}>"Again"</button>
       if run.turn < game.basement.turns.size {
@@ -55,4 +56,16 @@ pub view Report(run: DryRun) {
       <button on.click={game.give_up()}>"Back to the workshop"</button>
     </footer>
   </section>
+}
+
+pub view HalfPace() {
+  <label class="half-pace">
+    <input
+      type="checkbox"
+      role="switch"
+      checked={game.chosen_pace == :half}
+      on.change={game.choose_pace(if checked { :half } else { :full })}
+    />
+    "Half pace"
+  </label>
 }
