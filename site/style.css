@@ -260,9 +260,9 @@ footer > button:not(.primary):hover { background: #e3cfa4 }
 .turns { display: grid; grid-template-columns: repeat(auto-fit, minmax(160px, 1fr)); gap: 6px }
 .turns button { justify-content: start; background: #ecdcba; white-space: nowrap }
 .turns button:hover { background: #e3cfa4 }
-.turn-list button { min-height: 40px }
+:is(.turn-list, .pause) button { min-height: 40px; padding-inline: 9px }
 
-.half-pace { align-items: center; min-height: 40px; white-space: nowrap }
+.half-pace { align-content: center; min-height: 40px; white-space: nowrap }
 .turn-list .half-pace { margin-right: auto }
 
 .report .figures { justify-content: start; column-gap: 32px }
@@ -321,6 +321,9 @@ footer > button:not(.primary):hover { background: #e3cfa4 }
   .sheet > footer > button { padding-inline: 6px }
   .blueprint { padding: 6px 10px }
   .blueprint figcaption { column-gap: 8px }
+  .turn-list, .pause { padding: 14px }
+  :is(.turn-list, .pause) > * { margin-block: 8px 0 }
+  :is(.turn-list, .pause) > h2 { margin-top: 0 }
   .awards { padding: 8px 4px }
   .awards svg { width: 36px; height: 36px }
 }
@@ -344,6 +347,12 @@ footer > button:not(.primary):hover { background: #e3cfa4 }
   .inspection { grid-template-columns: 150px 1fr; align-items: center; column-gap: 16px }
   .inspection > :not(.blueprint, .figures) { grid-column: span 2 }
   .inspection .damage { height: 48px }
+
+  /* The report's switch goes beside those, and the turns go three to a row. */
+  .report { grid-template-columns: 150px 1fr auto }
+  .report > :not(.blueprint, .figures) { grid-column: 1 / -1 }
+  .report > .half-pace { grid-area: 2 / 3 }
+  .turn-list { width: 34rem }
 }
 
 /* The briefing's four buttons go two by two, where three don't fit in a row. */

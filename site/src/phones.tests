@@ -1,6 +1,6 @@
 // The page on small phones, either way up.
-import test_tabs { BoundingBox, BrowserTab, becomes_true, css, open_blank_tab, wait }
-import ./player { figures, haul_out, sail_home }
+import test_tabs { BoundingBox, BrowserTab, becomes_true, css, open_blank_tab, role, wait }
+import ./player { figures, finish_dry_run, haul_out, modes, sail_home }
 import ./rules/basement { Basement }
 import ./rules/haul { Haul }
 import ./rules/hull { Hull }
@@ -34,25 +34,36 @@ fn faults_on(tab: BrowserTab, screen: BoundingBox) -> List<Text> {
     faults.push("a part is covered or off the screen")
   }
 
-  if tab.bounding_boxes(css("button")).any(button => button.height < 40.0) {
+  if tab.bounding_boxes(css("button, label")).any(button => button.height < 40.0) {
     faults.push("a button is too short")
   }
 
-  if tab.overflows_horizontally(css("main > :is(section, p), .sheet > *, button")) {
+  if tab.overflows_horizontally(css("main > :is(section, p), .sheet > *, dialog, button, label")) {
     faults.push("some words spill out")
   }
 
-  if tab.count(css(".sheet")) > 0 {
-    card = tab.bounding_box(css(".sheet"))
-    for parts in [".sheet > *", ".sheet :is(h1, h2, p, li, dl > *, figcaption > *, button)"] {
-      if not are_laid_out(tab, parts, card) { faults.push("the card hides some of {parts}") }
-    }
-
-    header = tab.bounding_box(css(".sheet > header"))
-    tab.scroll_by(css(".sheet"), 0.0, 100.0)
-    if tab.bounding_box(css(".sheet > header")) != header { faults.push("the card scrolls") }
+  // A dialog is in front of any card.
+  if tab.count(css("dialog")) > 0 {
+    if not are_laid_out(tab, "dialog", screen) { faults.push("the dialog is off the screen") }
+    faults.extend(faults_in_card(tab, "dialog"))
+  } else if tab.count(css(".sheet")) > 0 {
+    faults.extend(faults_in_card(tab, ".sheet"))
   }
 
+  faults
+}
+
+fn faults_in_card(tab: BrowserTab, card: Str) -> List<Text> {
+  var faults = List<Text>()
+  area = tab.bounding_box(css(card))
+  for parts in ["{card} > *", "{card} :is(h1, h2, p, li, dl > *, figcaption > *, button, label)"] {
+    if not are_laid_out(tab, parts, area) { faults.push("the card hides some of {parts}") }
+  }
+
+  top = css("{card} > :first-child")
+  before = tab.bounding_box(top)
+  tab.scroll_by(css(card), 0.0, 100.0)
+  if tab.bounding_box(top) != before { faults.push("the card scrolls") }
   faults
 }
 
@@ -115,6 +126,7 @@ test "the inspection has room for all ten breaches" {
   tab = open_phone()
   haul_out(tab, [(5100ms, 2000ms), (5500ms, 3800ms)])
   expect misfits(tab) == []
+  expect tab.count(css("button", showing: "Dry run turn")) == 1
   expect figures(tab)[1] == "10" and tab.texts(css("header p"))[0].split(',').list().size == 10
 }
 
@@ -128,6 +140,52 @@ test "the verdict has room for the longest words and buttons of a boat that gets
   expect becomes_true(2s, () => tab.is_visible("On to number 2"))
   expect misfits(tab) == []
   expect tab.has_text(css("header p"), "% full of pond, but she came in.")
+}
+
+test "eight turns, a dry run at half pace, its pause and a report of three rings all fit" {
+  set_time_limit(300s)
+  tab = open_phone()
+  tab.visit("/?house=12")
+  tab.click("Dry run")
+  expect misfits(tab) == [] and tab.count(css(".turns button")) == 8
+  tab.click(role(:switch, "Half pace"))
+  tab.click("Turn 3, Coal hole")
+  expect misfits(tab) == [] and modes(tab) == ["Dry run: turn 3 of 8", "Half pace"]
+  tab.click("Pause")
+  expect misfits(tab) == []
+  tab.click(role(:switch, "Half pace"))
+  tab.click("Carry on")
+  tab.press("r")
+  expect finish_dry_run(tab, [(3s, 800ms), (1400ms, 700ms), (1400ms, 800ms)]).size == 6
+  expect misfits(tab) == []
+
+  // These lines have the longest words, and two figures in each number.
+  tab.click("Again")
+  expect finish_dry_run(tab, [(2800ms, 1100ms), (1300ms, 1100ms), (1300ms, 1100ms)])[3]
+    == "Ring 1: 24 cm early, 15° too far"
+  expect misfits(tab) == []
+}
+
+test "a haul's pause has room for the switch and the offer of a dry run" {
+  set_time_limit(120s)
+  tab = open_phone()
+  tab.click("Start pushing")
+  wait(7s)
+  tab.click("Pause")
+  expect misfits(tab) == [] and tab.is_visible("Dry run turn 1")
+}
+
+test "the verdict has room for the word about half pace" {
+  set_time_limit(300s)
+  tab = open_phone()
+  tab.click("Dry run")
+  tab.click(role(:switch, "Half pace"))
+  tab.click("Close")
+  haul_out(tab, [(11s, 4200ms), (10600ms, 4200ms)])
+  tab.click("Launch her")
+  _ = sail_home(tab, Hull())
+  expect becomes_true(2s, () => tab.is_visible("Half pace earns two stars at most."))
+  expect misfits(tab) == []
 }
 
 // What `haul_out` leaves of the boat, by the rules alone.
