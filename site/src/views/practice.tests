@@ -146,3 +146,18 @@ test "the pause offers the turn that lost most, though it wasn't the latest" {
   tab.click("Dry run turn 1")
   expect finish_dry_run(tab, [(3s, 2100ms)]) == ["Clean", "100%", "0", "Ring 1: on time, on line"]
 }
+
+test "Enter counts once however long it's held, in the list and on the report" {
+  set_time_limit(120s)
+  tab = open_game()
+  tab.focus("Dry run")
+  tab.key_down("enter")
+  tab.key_repeat("enter")
+  tab.key_up("enter")
+  expect tab.is_visible("Practice a turn")
+  tab.key_down("enter")
+  expect finish_dry_run(tab, [])[0] == "Stuck"
+  tab.key_repeat("enter")
+  tab.key_up("enter")
+  expect tab.is_visible("Again")
+}
