@@ -125,7 +125,12 @@ view Toolbar() {
 }
 
 view Paused() {
-  <Dialog class="pause" aria-label="Paused" on.keydown={ignore_repeat(event)} on.close={game.resume()}>
+  <Dialog
+    class="pause"
+    aria-label="Paused"
+    on.keydown={ignore_repeat(event)}
+    on.close={game.resume()}
+  >
     <h2>"Tea break"</h2>
     <p>"The boat can wait. It has had plenty of practice."</p>
     if game.phase is :practicing | :hauling { <HalfPace/> }

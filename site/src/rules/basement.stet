@@ -58,7 +58,7 @@ fn kind_of_room(index: Int, proposed_count: Int, uses: [RoomKind]) -> RoomKind {
   if index % 2 == 1 or index >= proposed_count { :hall } else { uses[index / 2 - 1] }
 }
 
-// Turns are numbered from 1. There's a hall before each one's room, and the garden follows the last.
+// Turns count from 1, and each one's room has a hall before it. One past the last gives the garden.
 pub fn Basement.room_of(self, turn: Int) -> Room { @rooms[2 * turn] }
 
 pub fn Basement.bounds(self) -> Rect {

@@ -8,8 +8,8 @@ pub const ticks_a_second = 60
 
 // Half pace only slows the clock. A tick does the same at either.
 pub table Pace | ticks_a_second: Int {
-  full | ticks_a_second
-  half | ticks_a_second / 2
+  full         | ticks_a_second
+  half         | ticks_a_second / 2
 }
 
 // How far the boat goes in a tick of pushing.

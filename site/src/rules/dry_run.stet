@@ -26,6 +26,7 @@ pub type DryRun {
 pub fn DryRun.new(basement: Basement, turn: Int) -> DryRun {
   claim result.turn == turn and not result.is_over
   claim result.start == basement.turns[turn - 1].from - 180
+  claim result.goal == basement.room_of(turn + 1).area
 
   Turn { from, to } = basement.turns[turn - 1]
   DryRun {

@@ -18,22 +18,28 @@ pub fn Losses.new(basement: Basement) -> Losses {
 
 // Follows the mast to where it now is, and counts the cells that were lost as it got there.
 pub fn Losses.note(edit self, basement: Basement, mast: Point, lost: Size) {
-  claim if any turn in 1..=@cells.size { basement.room_of(turn).area.has(mast) } {
-    basement.room_of(@turn).area.has(mast)
-  } else {
-    @turn == old @turn
-  }
-
-  claim @cells.size == old @cells.size and @cells.sum() == old @cells.sum() + lost
-  claim every at, count in old @cells {
-    @cells[at] == count + if at + 1 == @turn { lost } else { 0 }
-  }
+  claim is_noted(self, old self, basement, mast, lost)
+  claim @cells.sum() == old @cells.sum() + lost
 
   for turn in 1..=@cells.size {
     if basement.room_of(turn).area.has(mast) { @turn = turn }
   }
 
   @cells[@turn - 1] += lost
+}
+
+// The turn has followed the mast, and it alone has been charged with the loss.
+pub spec fn is_noted(now: Losses, was: Losses, basement: Basement, mast: Point, lost: Int) -> Bool {
+  is_in_a_room = any turn in 1..=was.cells.size { basement.room_of(turn).area.has(mast) }
+  is_followed = if is_in_a_room {
+    basement.room_of(now.turn).area.has(mast)
+  } else {
+    now.turn == was.turn
+  }
+
+  is_followed and now.cells.size == was.cells.size and every at, count in was.cells {
+    now.cells[at] == count + if at + 1 == now.turn { lost } else { 0 }
+  }
 }
 
 // The turn that lost most, and the first of equals.

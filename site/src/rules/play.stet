@@ -6,7 +6,7 @@ import ./dry_run { DryRun }
 import ./haul { Haul, is_in, is_on_route, stepped }
 import ./house { House }
 import ./logbook { Score }
-import ./losses { Losses }
+import ./losses { Losses, is_noted }
 import ./voyage { Voyage }
 
 // The last moment of a haul or a voyage stays on the screen for this long before its card appears.
@@ -63,7 +63,7 @@ pub type Play {
   // Only a new boat is rid of half pace, so sailing the same one again doesn't help.
   claim every method {
     if old @hauled_at == :half and @hauled_at == :full {
-      @phase is :briefing | :watching | :practicing or @haul == Haul(@basement.plan)
+      @phase == :practicing or @haul == Haul(@basement.plan)
     }
   }
   // A haul changes only as the clock ticks, or by starting again, which gives the only new cells.
@@ -118,6 +118,7 @@ pub fn Play.restart(edit self, phase: Phase) {
 
 // Abandons any other boat, and puts a whole one on the route before this turn.
 pub fn Play.practice(edit self, turn: Int) {
+  require @phase != :watching
   claim @phase == :practicing and @dry_run == DryRun(@basement, turn)
   claim is_on_route(@haul, @basement.plan) and @haul.ticks == @basement.turns[turn - 1].from - 180
 
@@ -132,6 +133,8 @@ pub fn Play.practice(edit self, turn: Int) {
 pub fn Play.worst_turn(self) -> Int? {
   claim (result is not none)
     == (@phase is :hauling | :inspecting and not @haul.hull.lost.is_empty())
+
+  claim result is none or result == @losses.worst_turn()
 
   if @phase is :hauling | :inspecting { @losses.worst_turn() } else { none }
 }
@@ -176,6 +179,17 @@ pub fn Play.tick(edit self, button: Button, pace: Pace) -> Award? {
 
   claim if old @voyage is some(voyage) { identical(@voyage, some(sailed(voyage, button))) }
   claim if old @phase is not (:watching | :practicing | :hauling) { @haul == old @haul }
+
+  // What a real haul loses is counted where its mast has got to.
+  claim if old @phase == :hauling {
+    is_noted(
+      @losses,
+      old @losses,
+      @basement,
+      @haul.carry.pose.mast(),
+      @haul.hull.lost.size - old @haul.hull.lost.size,
+    )
+  }
 
   // One tick of hauling at half pace counts, and nothing else does.
   spec is_slowed = old @phase == :hauling and not old @haul.is_out and pace == :half

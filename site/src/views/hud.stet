@@ -14,7 +14,9 @@ pub view HaulingHud() {
     <p>{game.basement.room_at(game.haul.carry.pose.mast()).label}</p>
   </section>
   <section class="modes">
-    if game.dry_run is some(run) { <p>"Dry run: turn {run.turn} of {game.basement.turns.size}"</p> }
+    if game.dry_run is some(run) {
+      <p>"Dry run: turn {run.turn} of {game.basement.turns.size}"</p>
+    }
     if game.pace == :half { <p>"Half pace"</p> }
   </section>
   <Prompt words={basement_words()} is_held={game.haul.carry.swing is not none}/>
