@@ -102,7 +102,7 @@ the boat went ten kilometers from the workshop.
 
 | It's proved that | In site/src/rules/ |
 |-|-|
-| Each tick takes off exactly the cells that are in a wall at the boat's new position, and only starting again puts a cell back. | hull.stet, haul.stet, play.stet |
+| Each tick takes off exactly the cells that are in a wall at the boat's new position, at either pace and in a dry run too. Only a new start puts a cell back. | hull.stet, haul.stet, dry_run.stet, play.stet |
 | A compartment that's missing any of its cells has exactly one leak, and any other has none. | hull.stet |
 | The four bulkheads are 32 and 96 cm ahead of the mast and behind it. Each cell of a compartment lies between that compartment's bulkheads, on its side of the keel. | design.stet |
 | In every plan, pressing the button as the route recorded ends in the garden with every cell still there. That's by the same step that the player's presses go through, and **Watch it done** keeps to that route tick by tick. | plan.stet, route.stet, haul.stet, play.stet |
@@ -111,15 +111,19 @@ the boat went ten kilometers from the workshop.
 | After each tick of a push, unless the boat is out, the prompt's word is "Stuck" if the mast didn't move, "Sliding" if it moved but not as it was aimed, and otherwise "Pushing". It's never "Stuck" after a tick in which the boat moved or turned. | haul.stet |
 | There's something left to launch, since the 80 cells that are within 20 cm of the mast always survive. | design.stet, haul.stet, play.stet |
 | A boat is out just when its mast and all that's left of it are in the garden, and it loses nothing after that. Its mast gets there only through the back door. The start, the route's pivots and all the other doorways come before the back door. | plan.stet, haul.stet |
-| Only a boat that the player has hauled out is launched, and it sails with the hull that came out. | play.stet, voyage.stet |
+| Only a boat that the player has hauled out from the workshop is launched, and it sails with the hull that came out. A dry run's boat is never launched or scored. | play.stet, voyage.stet |
+| A dry run starts with a whole boat on the recorded route, and each tick moves it as a real haul's would. It ends just when the boat is stuck, wholly in its goal, or out. Its heading is "Stuck", "Scraped" or "Clean" as the rule says. | haul.stet, dry_run.stet, play.stet, wording.stet |
+| Of the presses that were recorded, a ring is judged by the longest within 80 cm, and the first of equals. It's missed just when there's none. | ring.stet |
+| Each cell that a real haul loses counts once, against the turn whose room the mast was last in, and each haul starts from nothing. A dry run is offered just when that haul has lost something, and is of the turn that lost most, the first of equals. | losses.stet, play.stet |
+| Only a haul or a dry run is given half pace, and a tick moves the boat the same at either. A haul counts as slowed just when it has had a tick at half pace before it's out, and stays so on every voyage. The verdict's sentence is given just when that alone costs the third star. | play.stet, wording.stet |
 | Each leak lets in the same water. The boat sinks exactly when it's full, which is when its gauge reaches 100%, and with no leaks it can't. It's home only after each mark in order. | voyage.stet |
 | The boat turns by its rudder and its veer, give or take a wander that only a scrape causes. The veer is toward the side that has lost more, and the rudder beats the veer and the wander together. This stops at a million radians, which is days of circling. | voyage.stet |
-| A score has no stars unless the boat got home. Then it has one with a leak, three with no scratch, and otherwise two. Each voyage earns one score, for the house where it was sailed, and watching earns none. | logbook.stet, play.stet |
+| A score has no stars unless the boat got home. Then it has one with a leak, three with no scratch and no half pace, and otherwise two. Each voyage earns one score, for the house where it was sailed, and watching earns none. | logbook.stet, play.stet |
 | A house's number opens that house, whichever one the browser remembers. Anything that isn't a house opens the remembered one, with word of that just when something was asked for. The word lasts no longer than the first briefing. | play.stet |
 | The page enters no other score. Entering one changes no other house's best, and never makes its own worse. | ../app.stet, logbook.stet |
 
-The claims about the page rest on Stet's experimental model of one. The prover also assumes that
-`Carry.next`, `Carry.next_side`, `Haul.step` and `Voyage.step` return where a claim calls them, as the
+The claims about the page rest on Stet's experimental model of one. The prover also assumes that six
+functions, such as `Carry.next`, `Haul.step` and `DryRun.new`, return where a claim calls them, as the
 game does.
 
 ## What's checked as it runs
@@ -137,14 +141,21 @@ test builds all 999 houses, and none is refused.
   999 houses, tests check that every proposed wall is built, that there's no short cut, that no seam
   between two rooms stops the boat, and that each hall ends in a doorway of the right width. For four,
   they check that a player who is a twentieth of a second off can get out.
+- That every dry run can be done. A test plays the recorded presses through every turn of all 999
+  houses, and checks that each starts three seconds before its first ring and ends "Clean", with every
+  ring "on time, on line".
+- Which room and which rings are a turn's, that a dry run's goal is the next room, how its presses are
+  recorded, and the centimeters and degrees in its report.
+- That the clock goes half as fast at half pace, and that the switch stays as it's set.
 - On the pond: the boat's speed, that it goes the way that it points, the banks, how strong the veer
   is, that an evenly scraped boat does wander, how fast the water comes in, and that a good sailor can
   get home.
 - That the page reads the house from its address and keeps the shown one there, that a link doesn't
   change the remembered house, and that Back gains no step.
-- That the cards and gauges fit at 320 by 568, 360 by 640, 375 by 553, 375 by 667, 568 by 320 and 667
-  by 375, with house 999, ten breaches and a boat that gets home. That's with a touch screen, in the
-  fonts of the machine that runs the tests, and not on a real phone.
+- That the cards, the list of turns, the pause and the gauges fit at 320 by 568, 360 by 640, 375 by
+  553, 375 by 667, 568 by 320 and 667 by 375, with house 999, eight turns, three rings, ten breaches
+  and a boat that gets home. That's with a touch screen, in the fonts of the machine that runs the
+  tests, and not on a real phone.
 - The page: its keys and touches, its clock, that each card comes up, that a score is saved and that
   nothing erases it, and all that it shows. That includes the bulkheads and the breached compartments
   in both pictures. Tests play whole games, and read back the figures, both diagrams and some pixels
@@ -157,10 +168,12 @@ listened to them.
 
 site/src/rules/ has no vars or views. A basement is made by itinerary.stet, which records a route,
 then architect.stet, which proposes walls, and then plan.stet, which builds those that the boat
-misses. play.stet takes a house from its briefing to its verdict. Outside that folder, game.stet holds
-the Play and runs its clock, paint/ draws the canvas, and views/ has the cards and gauges over it.
+misses. play.stet takes a house from its briefing to its verdict. dry_run.stet runs one turn,
+ring.stet judges its presses, and losses.stet finds where a haul went wrong. Outside that folder,
+game.stet holds the Play and runs its clock, paint/ draws the canvas, and views/ has the cards and
+gauges over it.
 
 The page uses Stet's look, dialogs, shortcuts, tooltips and icons. It leaves extra/data_table, since
-the houses are a grid of buttons with nothing to sort, and extra/zoomable, since a press on the
-picture is the game's button. It leaves the toasts too, because the builder's remarks have to come
-from where he stands.
+the houses and the turns are grids of buttons with nothing to sort, and extra/zoomable, since a press
+on the picture is the game's button. It leaves the toasts too, because the builder's remarks have to
+come from where he stands.
