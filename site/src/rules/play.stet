@@ -105,6 +105,7 @@ pub fn Play.open(asked: Str, remembered: House) -> Play {
 pub fn Play.restart(edit self, phase: Phase) {
   proved require phase is :briefing | :watching | :hauling
   claim @phase == phase and @haul == Haul(@basement.plan) and @hauled_at == :full
+  claim @losses == Losses(@basement)
 
   @haul = Haul(@basement.plan)
   @losses = Losses(@basement)
