@@ -8,6 +8,8 @@ of the basement, and then sail whatever the doorways have left of it.
   and let go when the boat fills the chalk outline. A tap mends a crooked line.
 - When a wall turns a push aside but the mast still moves, the prompt says "Sliding". It says "Stuck"
   only when a push doesn't move the mast at all.
+- **To take a turn again,** press B, or pause and choose "Back up to turn 7". It costs no star, but
+  it mends no scratch.
 - **On the pond,** hold to steer and let go to bail. Reach three buoys and the jetty before she fills.
 - There's a star for getting home, one for having no leaks and one for having no scratches.
 - Houses 1 to 12 get harder, and 13 to 999 are like 12. **Watch it done** plays a house's recorded
@@ -18,8 +20,8 @@ of the basement, and then sail whatever the doorways have left of it.
   else number 1. Following a link doesn't count as choosing. An address with a house that doesn't
   exist opens that one too, and the briefing says so until the player starts, watches,
   practices or chooses.
-- P or Escape pauses, R starts again and M mutes. A key counts once however long it's held, and R and
-  M do nothing in a pause. Best scores are kept in the browser.
+- P or Escape pauses, B backs up, R starts again and M mutes. A key counts once however long it's
+  held, and B, R and M do nothing in a pause. Best scores are kept in the browser.
 
 On a phone as small as 320 by 568, either way up, all the words and buttons of each card, the list of
 turns and the pause show without scrolling, and nothing covers a gauge while the boat moves. The card
@@ -31,6 +33,21 @@ It's written in Stet, whose pages are experimental. It has only been tried in Ch
     stet test           # runs the tests, some of them in Chromium
     stet prove          # proves the claims
     stet release        # writes the site to site/dist
+
+## Backing up
+
+The pause of a real haul offers to back up to the turn whose room the mast was last in, and B does the
+same without pausing. There's no backing up before the mast has been in any turn's room, once the boat
+is out, in a dry run, while watching, on the pond or on a card.
+
+The boat goes to where a dry run of that turn starts, facing the same way, and the haul carries on at
+once. If the button is being held, it stays down, and a new pivot begins there. Backing up can be done
+any number of times, and twice running goes to the same place. "Start again" still goes to the
+workshop.
+
+It's the same boat and the same haul, which is inspected, launched and scored as usual. Whatever was
+shaved off stays off, and still counts against the turn that lost it. A haul that has moved at half
+pace still has. Nothing about backing up is saved.
 
 ## Learning a house
 
@@ -67,13 +84,16 @@ compartment is breached once it has lost a cell.
 
 1. **The hull only ever loses material, and only where it meets a wall.** A piece that's cut off from
    the rest therefore stays with the boat, where it counts toward the hull and helps it to float.
+   Backing up puts nothing back, and takes nothing off.
 2. **Each breached compartment is exactly one leak,** even one that's wholly gone. A scrape in the
    planking doesn't leak, but it does make the course crooked.
 3. **Every floor plan is built around a recorded route that gets the boat out unscratched.**
 4. **A dry run's boat is never launched or scored.** Only a boat that was hauled all the way from the
-   workshop sails.
+   workshop sails. Backing up never skips a doorway that the mast hasn't been through.
 5. **Every dry run can be done.** The recorded presses finish it "Clean", with every ring "on time, on
    line".
+6. **A boat that has backed up can get out.** The recorded presses from that place on take it to the
+   garden without touching a wall.
 
 The brief leaves the rest open, and these were our choices:
 
