@@ -56,6 +56,16 @@ pub fn Haul.partway(plan: Plan, ticks: Int) -> Haul {
   Haul { ..haul, is_out: haul.is_within(plan.garden) }
 }
 
+// Moves the boat, as it is, to where the recording was after this many ticks.
+pub fn Haul.back_up(edit self, plan: Plan, ticks: Int) {
+  require 0 <= ticks < plan.route.buttons.size
+
+  @carry = plan.route.carries[ticks]
+  @strain = 0
+  @headway = :free
+  @is_out = @is_within(plan.garden)
+}
+
 pub fn Haul.is_within(self, area: Rect) -> Bool {
   claim result == is_all_in(self, area)
 

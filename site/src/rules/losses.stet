@@ -5,13 +5,13 @@ import ./geometry { Point }
 pub type Losses {
   // The cells that count against each turn, in order.
   pub readonly cells: List<Int>,
-  // The turn whose room the mast was last in, or the first turn before any.
-  pub readonly turn: Int = 1,
+  // The turn whose room the mast was last in, if it has been in any.
+  pub readonly turn: Int? = none,
 }
   claim every count in @cells { count >= 0 }
 
 pub fn Losses.new(basement: Basement) -> Losses {
-  claim result.turn == 1 and result.cells == List.filled(basement.turns.size, 0)
+  claim result.turn is none and result.cells == List.filled(basement.turns.size, 0)
 
   Losses { cells: List.filled(basement.turns.size, 0) }
 }
@@ -25,20 +25,21 @@ pub fn Losses.note(edit self, basement: Basement, mast: Point, lost: Size) {
     if basement.room_of(turn).area.has(mast) { @turn = turn }
   }
 
-  @cells[@turn - 1] += lost
+  // A loss before any turn's room counts against the first.
+  @cells[(@turn else 1) - 1] += lost
 }
 
 // The turn has followed the mast, and it alone has been charged with the loss.
 pub spec fn is_noted(now: Losses, was: Losses, basement: Basement, mast: Point, lost: Int) -> Bool {
   is_in_a_room = any turn in 1..=was.cells.size { basement.room_of(turn).area.has(mast) }
   is_followed = if is_in_a_room {
-    basement.room_of(now.turn).area.has(mast)
+    now.turn is some(turn) and 1 <= turn <= was.cells.size and basement.room_of(turn).area.has(mast)
   } else {
     now.turn == was.turn
   }
 
   is_followed and now.cells.size == was.cells.size and every at, count in was.cells {
-    now.cells[at] == count + if at + 1 == now.turn { lost } else { 0 }
+    now.cells[at] == count + if at + 1 == (now.turn else 1) { lost } else { 0 }
   }
 }
 

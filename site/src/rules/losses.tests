@@ -21,3 +21,9 @@ test "the worst turn lost most, and is the first of equals, whichever was lost f
   expect after([(2, 5), (4, 5)]).worst_turn() == 1
   expect after([(4, 5), (2, 5)]).worst_turn() == 1
 }
+
+test "there's no turn until the mast has been in one's room, and then it's the latest" {
+  expect after([(0, 0), (1, 5)]).turn is none
+  expect after([(2, 0), (3, 0)]).turn == 1 and after([(2, 0), (1, 0), (0, 0)]).turn == 1
+  expect after([(2, 0), (4, 0), (3, 0)]).turn == 2 and after([(4, 0), (2, 0)]).turn == 1
+}

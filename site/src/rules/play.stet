@@ -140,6 +140,18 @@ pub fn Play.worst_turn(self) -> Int? {
   if @phase is :hauling | :inspecting { @losses.worst_turn() } else { none }
 }
 
+// The turn to offer to back up to.
+pub fn Play.turn_to_retake(self) -> Int? {
+  if @phase == :hauling and not @haul.is_out { @losses.turn } else { none }
+}
+
+// Puts the same boat where a dry run of that turn starts. Returns false if there's no such turn.
+pub fn Play.back_up(edit self) -> Bool {
+  turn = @turn_to_retake() else return false
+  @haul.back_up(@basement.plan, DryRun(@basement, turn).start)
+  true
+}
+
 // Returns false if the boat hasn't been hauled out.
 pub fn Play.launch(edit self) -> Bool {
   claim result == (old @phase is :inspecting | :sailing | :finished)

@@ -1,3 +1,5 @@
+import ./geometry { cm }
+import ./house { last_house }
 import ./samples { good_helm }
 
 // The player makes the same presses as the recording.
@@ -113,4 +115,98 @@ test "half pace costs nothing once the boat is out" {
   while not play.haul.is_out { _ = play.tick(:up, :full) }
   while play.phase == :hauling { _ = play.tick(:up, :half) }
   expect play.launch() and sail_to_the_end(edit play)[0].score.stars == 3
+}
+
+test "backing up frees a stuck boat, but keeps its losses and its half pace" {
+  var play = Play(1)
+  play.restart(:hauling)
+  _ = play.tick(:up, :half)
+  take_turns(edit play, [(660, 0)])
+  expect play.haul.headway == :stuck and play.turn_to_retake() == 1
+  hull = copy play.haul.hull
+  expect play.back_up() and play.haul.headway == :free and play.haul.carry.pose.x == 300 * cm
+  take_turns(edit play, [(180, 126), (318, 126), (900, 0)])
+  expect play.phase == :inspecting and play.haul.hull == hull and hull.thousandths_left() == 644
+  expect play.losses.cells == [640, 0] and play.worst_turn() == 1 and play.hauled_at == :half
+}
+
+test "a boat that backs up in the middle of a scrape sets off at full speed" {
+  var play = Play(1)
+  play.restart(:hauling)
+  while play.haul.strain == 0 { _ = play.tick(:up, :full) }
+  expect play.back_up()
+  take_turns(edit play, [(180, 0)])
+  expect play.haul.carry.pose.x == 660 * cm
+}
+
+fn refuses_to_back_up(play: Play) -> Bool {
+  var tried = play
+  play.turn_to_retake() is none and not tried.back_up() and tried == play
+}
+
+test "only a real haul backs up, from its first turn's room until it's out" {
+  var play = Play(1)
+  expect refuses_to_back_up(play)
+  play.restart(:hauling)
+
+  // The first room begins 454.4 cm from the start.
+  take_turns(edit play, [(227, 0)])
+  expect refuses_to_back_up(play)
+  take_turns(edit play, [(1, 0)])
+  expect play.turn_to_retake() == 1
+  take_turns(edit play, [(102, 126), (318, 126)])
+  while not play.haul.is_out {
+    expect play.turn_to_retake() == 2
+    _ = play.tick(:up, :full)
+  }
+
+  expect play.phase == :hauling and refuses_to_back_up(play)
+  take_turns(edit play, [(80, 0)])
+  expect play.phase == :inspecting and refuses_to_back_up(play)
+  expect play.launch() and refuses_to_back_up(play)
+  play.restart(:hauling)
+  expect refuses_to_back_up(play)
+  play.practice(1)
+  take_turns(edit play, [(180, 0)])
+  expect refuses_to_back_up(play)
+  play.restart(:watching)
+  take_turns(edit play, [(300, 0)])
+  expect refuses_to_back_up(play)
+}
+
+test "in every house, a boat backs up to the hall that it came by, and stays with that turn" {
+  set_time_limit(120s)
+  var play = Play(each(1..=last_house))
+  basement = copy play.basement
+  play.restart(:hauling)
+  for index, turn in basement.turns {
+    play.haul = Haul.partway(basement.plan, turn.from)
+    _ = play.tick(:down, :full)
+    expect play.turn_to_retake() == index + 1 and play.back_up()
+    carry = play.haul.carry
+    expect carry == basement.plan.route.carries[turn.from - 180]
+    expect carry.swing is none and not play.haul.is_out
+    expect basement.rooms[2 * index + 1].area.has(carry.pose.mast())
+    expect not basement.room_of(index + 1).area.has(carry.pose.mast())
+
+    // It's clear of the last turn's room too, so the second time is the same.
+    _ = play.tick(:down, :full)
+    expect play.back_up() and play.haul.carry == carry
+  }
+}
+
+test "a scraped boat that has backed up gets out by the recorded presses, and loses no more" {
+  set_time_limit(120s)
+  var play = Play(each(1, 2, 12, 999))
+  basement = copy play.basement
+  buttons = basement.plan.route.buttons
+  for turn in basement.turns {
+    play.restart(:hauling)
+    play.haul = Haul.partway(basement.plan, turn.from)
+    while play.haul.hull.is_unscratched() { _ = play.tick(:up, :full) }
+    hull = copy play.haul.hull
+    expect play.back_up()
+    for button in buttons[turn.from - 180..] { _ = play.tick(button, :full) }
+    expect play.haul.is_out and play.haul.hull == hull
+  }
 }
