@@ -30,10 +30,11 @@ claim before Logbook.enter(_, house, score) {
 claim never uses Voyage.launch except [Play.launch]
 claim never uses Haul.step except [Play.tick]
 
-type Shortcut = pause | restart | mute
+type Shortcut = pause | back_up | restart | mute
 
 const commands: List<Command<Shortcut>> = [
   Command { id: :pause, label: "Pause", keys: "p" },
+  Command { id: :back_up, label: "Back up", keys: "b" },
   Command { id: :restart, label: "Start again", keys: "r" },
   Command { id: :mute, label: "Mute", keys: "m" },
 ]
@@ -52,6 +53,7 @@ fn press_key(event: KeyEvent) {
   } else if @listener.press(event, commands) is some(shortcut) {
     match shortcut {
       :pause => game.pause()
+      :back_up => game.back_up()
       :restart => if game.is_moving { game.start_again() }
       :mute => sound.toggle()
     }
@@ -137,6 +139,9 @@ view Paused() {
     <footer>
       <button on.click={game.give_up()}>"Back to the workshop"</button>
       <PracticeWorstTurn/>
+      if game.turn_to_retake is some(turn) {
+        <button on.click={game.back_up()}>"Back up to turn {turn}"</button>
+      }
       <button class="primary" autofocus on.click={game.resume()}>"Carry on"</button>
     </footer>
   </Dialog>

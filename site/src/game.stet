@@ -15,6 +15,7 @@ pub live haul = @play.haul
 pub live voyage = @play.voyage
 pub live dry_run = @play.dry_run
 pub live worst_turn = @play.worst_turn()
+pub live turn_to_retake = @play.turn_to_retake()
 pub live hauled_at = @play.hauled_at
 pub live phase = @play.phase
 pub live is_stand_in = @play.is_stand_in
@@ -80,6 +81,13 @@ pub fn launch() {
 pub fn start_again() {
   if @dry_run is some(run) { return practice(run.turn) }
   if @phase == :sailing { launch() } else { start_hauling() }
+}
+
+// It's the same haul, so its scene carries on.
+pub fn back_up() {
+  if not @play.back_up() { return }
+  @part_tick = 0.0
+  resume()
 }
 
 pub fn give_up() {

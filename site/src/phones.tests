@@ -1,6 +1,6 @@
 // The page on small phones, either way up.
 import test_tabs { BoundingBox, BrowserTab, becomes_true, css, open_blank_tab, role, wait }
-import ./player { figures, finish_dry_run, haul_out, modes, sail_home }
+import ./player { figures, finish_dry_run, haul_out, modes, sail_home, take_turns }
 import ./rules/basement { Basement }
 import ./rules/haul { Haul }
 import ./rules/hull { Hull }
@@ -173,6 +173,21 @@ test "a haul's pause has room for the switch and the offer of a dry run" {
   wait(7s)
   tab.click("Pause")
   expect misfits(tab) == [] and tab.is_visible("Dry run turn 1")
+}
+
+test "a haul's pause has room for backing up, with or without the offer of a dry run" {
+  set_time_limit(120s)
+  tab = open_phone()
+  tab.click("Start pushing")
+  take_turns(tab, [(5500ms, 2100ms)])
+  wait(4s)
+  tab.click("Pause")
+  expect misfits(tab) == [] and tab.is_visible("Back up to turn 2")
+  tab.click("Carry on")
+  wait(3s)
+  tab.click("Pause")
+  expect misfits(tab) == []
+  expect tab.is_visible("Back up to turn 2") and tab.is_visible("Dry run turn 2")
 }
 
 test "the verdict has room for the word about half pace" {

@@ -210,3 +210,14 @@ test "a scraped boat that has backed up gets out by the recorded presses, and lo
     expect play.haul.is_out and play.haul.hull == hull
   }
 }
+
+test "a press that's held through backing up starts its pivot gently, as a new one does" {
+  var play = Play(1)
+  play.restart(:hauling)
+  take_turns(edit play, [(330, 60)])
+  expect play.back_up()
+  take_turns(edit play, [(0, 6)])
+
+  // That's 1.5° north of east.
+  expect play.haul.carry.pose.heading.angle == 1434 and play.haul.carry.pose.x == 300 * cm
+}
