@@ -29,6 +29,9 @@ pub live pace = @play.pace(@chosen_pace)
 // This goes up whenever the boat is put back in the workshop or before a turn, or launched.
 pub var scene_number = 0
 
+// This goes up whenever the boat backs up. It's the same haul, so its scene carries on.
+pub var take_number = 0
+
 pub live is_moving = @phase is :watching | :practicing | :hauling | :sailing
 pub live is_running = @is_moving and not @is_paused
 pub live place = @voyage?.place else Placement.of(@haul.carry.pose)
@@ -83,9 +86,9 @@ pub fn start_again() {
   if @phase == :sailing { launch() } else { start_hauling() }
 }
 
-// It's the same haul, so its scene carries on.
 pub fn back_up() {
   if not @play.back_up() { return }
+  @take_number += 1
   @part_tick = 0.0
   resume()
 }

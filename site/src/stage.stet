@@ -31,12 +31,13 @@ fn animate(canvas: HTMLCanvasElement) {
     last_frame = now
     screen = fit(canvas)
     if film.scene_number != game.scene_number { film = Film(screen) }
+    if film.take_number != game.take_number { film.cut_to_boat(screen) }
     film.shoot(pen, screen, seconds)
   }
 }
 
 type Scene = indoors(BasementScene) | outdoors(PondScene)
-type Film { scene_number: Int, scene: Scene, camera: Camera }
+type Film { scene_number: Int, take_number: Int, scene: Scene, camera: Camera }
 
 fn Film.new(screen: Screen) -> Film {
   scene: Scene = match game.voyage {
@@ -44,7 +45,19 @@ fn Film.new(screen: Screen) -> Film {
     none => :indoors(BasementScene(game.basement, game.haul))
   }
 
-  Film { scene_number: game.scene_number, scene, camera: wanted_camera(screen) }
+  Film {
+    scene_number: game.scene_number,
+    take_number: game.take_number,
+    scene,
+    camera: wanted_camera(screen),
+  }
+}
+
+// The player has only three seconds before the ring, which is too few to wait for the camera.
+fn Film.cut_to_boat(edit self, screen: Screen) {
+  @take_number = game.take_number
+  @camera = wanted_camera(screen)
+  if edit @scene is :indoors(scene) { scene.regroup(game.basement, game.haul) }
 }
 
 fn Film.shoot(edit self, pen: Pen, screen: Screen, seconds: F64) {

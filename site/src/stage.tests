@@ -28,6 +28,26 @@ test "the picture shows what a wall has taken, and which compartments are breach
   expect stuff_at(tab, x - 14.0, y + 23.0) == :wood and stuff_at(tab, x + 70.0, y + 23.0) == :wood
 }
 
+test "the picture cuts to a boat that has backed up, and its chips stay where they fell" {
+  set_time_limit(120s)
+  tab = start_pushing()
+  tab.resize(1280, 880)
+  wait(11s)
+  tab.press("b")
+  tab.key_down("space")
+  wait(100ms)
+
+  // The mast is 300 cm from the start, the ring 660 cm and the wall that took the bow 866 cm.
+  (x, y) = (530.0, 440.0)
+  expect stuff_at(tab, x - 64.0, y + 23.0) == :wood and stuff_at(tab, x - 14.0, y + 23.0) == :water
+  expect stuff_at(tab, x + 360.0, y + 19.0) == :yellow_chalk
+  chips_at = [100.0, 550.0].map(ahead => {
+    List.filled_by(10, i => stuff_at(tab, x + ahead, y + 6.0 + 4.0 * F64(i))).has(:wood)
+  })
+
+  expect chips_at == [false, true]
+}
+
 test "the floor plan shows the first house's route, and its first doorway" {
   tab = open_game()
   route = tab.attribute(css(".route"), "points") else ""

@@ -24,6 +24,7 @@ pub type BasementScene {
   pivots: List<Pivot>,
   sprite: BoatSprite,
   crew: Crew,
+  last_shown: Placement,
   chips: Chips = Chips(),
   heckler: Heckler = Heckler(),
 }
@@ -33,8 +34,20 @@ pub fn BasementScene.new(basement: Basement, haul: Haul) -> BasementScene {
     masonry: basement.plan.walls.masonry(wall_thickness),
     pivots: basement.plan.route.pivots(),
     sprite: BoatSprite(),
-    crew: Crew(haul, basement.room_at(haul.carry.pose.mast()) == :workshop),
+    crew: crew_at(basement, haul),
+    last_shown: Placement.of(haul.carry.pose),
   }
+}
+
+// The crew go with a boat that has backed up. Its chips stay behind, even those that were shaved
+// off since the last frame.
+pub fn BasementScene.regroup(edit self, basement: Basement, haul: Haul) {
+  @crew = crew_at(basement, haul)
+  @chips.scatter(haul.hull.lost[@chips.count()..], @last_shown, basement.plan.walls)
+}
+
+fn crew_at(basement: Basement, haul: Haul) -> Crew {
+  Crew(haul, basement.room_at(haul.carry.pose.mast()) == :workshop)
 }
 
 pub fn BasementScene.advance(
@@ -44,6 +57,7 @@ pub fn BasementScene.advance(
   boat: Placement,
   seconds: F64,
 ) {
+  @last_shown = boat
   @sprite.update(haul.hull)
   @crew.follow(haul, boat, basement.plan.walls, seconds)
   @chips.scatter(haul.hull.lost[@chips.count()..], boat, basement.plan.walls)
