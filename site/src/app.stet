@@ -29,6 +29,7 @@ claim before Logbook.enter(_, house, score) {
 // Nothing sails or hauls a boat of its own.
 claim never uses Voyage.launch except [Play.launch]
 claim never uses Haul.step except [Play.tick]
+claim never uses Haul.back_up except [Play.back_up]
 
 type Shortcut = pause | back_up | restart | mute
 

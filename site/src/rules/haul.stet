@@ -59,6 +59,9 @@ pub fn Haul.partway(plan: Plan, ticks: Int) -> Haul {
 // Moves the boat, as it is, to where the recording was after this many ticks.
 pub fn Haul.back_up(edit self, plan: Plan, ticks: Int) {
   require 0 <= ticks < plan.route.buttons.size
+  claim @hull == old @hull
+  claim is_in_step(self, plan, ticks) and @headway == :free
+  claim if is_in(old self, plan) { is_in(self, plan) }
 
   @carry = plan.route.carries[ticks]
   @strain = 0
@@ -231,6 +234,36 @@ pub fn Haul.rehearse(plan: Plan) -> Haul {
     invariant is_on_route(haul, plan) and (haul.is_out or haul.ticks == tick)
 
     haul.follow_route(plan)
+  }
+
+  haul
+}
+
+// The boat is where the recording was at this tick, and will go as fast, though it may be scraped.
+pub spec fn is_in_step(haul: Haul, plan: Plan, tick: Int) -> Bool {
+  plan.route.carries.get(tick) == haul.carry and haul.strain == 0
+}
+
+// Makes the recorded presses from this tick to the last.
+pub fn Haul.rehearse_from(self, plan: Plan, from: Int) -> Haul {
+  proved require 0 <= from < plan.route.buttons.size and is_in_step(self, plan, from)
+
+  // However the boat has been scraped, they get it out, and no wall takes any more.
+  claim result.is_out and result.hull == @hull
+
+  var haul = self
+  for tick in from..plan.route.buttons.size {
+    invariant haul.hull == @hull
+    invariant haul.is_out or (is_in_step(haul, plan, tick) and tick < plan.route.buttons.size)
+
+    // A whole boat would miss the walls at the next tick, and so does what's left of this one.
+    spec next = plan.route.carries[tick + 1].pose
+    prove fits(next, plan.walls)
+    prove every cell in haul.hull.kept { design.cells.has(cell) }
+    prove every cell in haul.hull.kept { not plan.walls.has(next.place(cell)) }
+    spec was_out = haul.is_out
+    haul.step(plan.route.buttons[tick], plan)
+    prove was_out or haul.carry == plan.route.carries[tick + 1]
   }
 
   haul

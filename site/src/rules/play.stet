@@ -3,7 +3,7 @@
 import ./basement { Basement }
 import ./carry { Button, Pace }
 import ./dry_run { DryRun }
-import ./haul { Haul, is_in, is_on_route, stepped }
+import ./haul { Haul, is_in, is_in_step, is_on_route, stepped }
 import ./house { House }
 import ./logbook { Score }
 import ./losses { Losses, is_noted }
@@ -66,9 +66,9 @@ pub type Play {
       @phase == :practicing or @haul == Haul(@basement.plan)
     }
   }
-  // A haul changes only as the clock ticks, or by starting again, which gives the only new cells.
-  // Only a dry run starts anywhere but the workshop.
-  claim every method except [tick, watch_on, practice_on, haul_on] {
+  // A haul changes only as the clock ticks, by backing up, or by starting again, which gives the
+  // only new cells. Only a dry run starts anywhere but the workshop.
+  claim every method except [tick, watch_on, practice_on, haul_on, back_up] {
     @haul == old @haul
       or @haul == Haul(@basement.plan)
       or (@dry_run is some(run) and @haul == Haul.partway(@basement.plan, run.start))
@@ -142,11 +142,26 @@ pub fn Play.worst_turn(self) -> Int? {
 
 // The turn to offer to back up to.
 pub fn Play.turn_to_retake(self) -> Int? {
+  claim (result is not none)
+    == (@phase == :hauling and not @haul.is_out and @losses.turn is not none)
+  claim result is none or result == @losses.turn
+
   if @phase == :hauling and not @haul.is_out { @losses.turn } else { none }
 }
 
 // Puts the same boat where a dry run of that turn starts. Returns false if there's no such turn.
 pub fn Play.back_up(edit self) -> Bool {
+  claim result == (old @turn_to_retake() is not none)
+  claim if not result { identical(self, old self) }
+
+  // It's the same haul, with the same hull, losses and pace, so nothing is mended or forgiven.
+  claim identical(self, Play { ..old self, haul: @haul }) and @haul.hull == old @haul.hull
+
+  // That's all that `Haul.rehearse_from` needs to get it out without losing any more.
+  claim if old @turn_to_retake() is some(turn) {
+    is_in_step(@haul, @basement.plan, @basement.turns[turn - 1].from - 180)
+  }
+
   turn = @turn_to_retake() else return false
   @haul.back_up(@basement.plan, DryRun(@basement, turn).start)
   true

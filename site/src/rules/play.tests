@@ -206,8 +206,9 @@ test "a scraped boat that has backed up gets out by the recorded presses, and lo
     while play.haul.hull.is_unscratched() { _ = play.tick(:up, :full) }
     hull = copy play.haul.hull
     expect play.back_up()
+    rehearsed = play.haul.rehearse_from(basement.plan, turn.from - 180)
     for button in buttons[turn.from - 180..] { _ = play.tick(button, :full) }
-    expect play.haul.is_out and play.haul.hull == hull
+    expect play.haul.is_out and play.haul.hull == hull and play.haul == rehearsed
   }
 }
 
