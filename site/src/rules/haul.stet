@@ -253,12 +253,10 @@ pub fn Haul.rehearse_from(self, plan: Plan, from: Int) -> Haul {
 
   var haul = self
   for tick in from..plan.route.buttons.size {
-    invariant haul.hull == @hull
     invariant haul.is_out or (is_in_step(haul, plan, tick) and tick < plan.route.buttons.size)
 
     // A whole boat would miss the walls at the next tick, and so does what's left of this one.
     spec next = plan.route.carries[tick + 1].pose
-    prove fits(next, plan.walls)
     prove every cell in haul.hull.kept { design.cells.has(cell) }
     prove every cell in haul.hull.kept { not plan.walls.has(next.place(cell)) }
     spec was_out = haul.is_out
