@@ -46,8 +46,8 @@ any number of times, and twice running goes to the same place. "Start again" sti
 workshop.
 
 It's the same boat and the same haul, which is inspected, launched and scored as usual. Whatever was
-shaved off stays off, and still counts against the turn that lost it. A haul that has moved at half
-pace still has. Nothing about backing up is saved.
+shaved off stays off, and still counts against the turn that lost it. Nor does backing up win back a
+star that half pace has cost. Nothing about it is saved.
 
 ## Learning a house
 
@@ -127,14 +127,16 @@ the boat went ten kilometers from the workshop.
 | The four bulkheads are 32 and 96 cm ahead of the mast and behind it. Each cell of a compartment lies between that compartment's bulkheads, on its side of the keel. | design.stet |
 | In every plan, pressing the button as the route recorded ends in the garden with every cell still there. That's by the same step that the player's presses go through, and **Watch it done** keeps to that route tick by tick. | plan.stet, route.stet, haul.stet, play.stet |
 | A push goes 2 cm straight ahead, or a third of that just after a scrape, unless the 40 cm square round the mast would meet a jamb or a closet, or wouldn't lie in any one room. A pivot turns it on the spot by at most three quarters of a degree, and keeps to one side. | pose.stet, carry.stet, haul.stet, walls.stet |
-| The boat can't go through a wall. Its middle is never in one, and in a tick its mast goes at most 2 cm along each axis, all of it over floor. | haul.stet |
+| The boat can't be pushed through a wall. Its middle is never in one, and in a tick its mast goes at most 2 cm along each axis, all of it over floor. | haul.stet |
 | After each tick of a push, unless the boat is out, the prompt's word is "Stuck" if the mast didn't move, "Sliding" if it moved but not as it was aimed, and otherwise "Pushing". It's never "Stuck" after a tick in which the boat moved or turned. | haul.stet |
 | There's something left to launch, since the 80 cells that are within 20 cm of the mast always survive. | design.stet, haul.stet, play.stet |
-| A boat is out just when its mast and all that's left of it are in the garden, and it loses nothing after that. Its mast gets there only through the back door. The start, the route's pivots and all the other doorways come before the back door. | plan.stet, haul.stet |
-| Only a boat that the player has hauled out from the workshop is launched, and it sails with the hull that came out. A dry run's boat is never launched or scored. | play.stet, voyage.stet |
+| A boat is out just when its mast and all that's left of it are in the garden, and it loses nothing after that. A push gets its mast there only through the back door. The start, the route's pivots and all the other doorways come before the back door. | plan.stet, haul.stet |
+| Only a boat that the player has hauled out from the workshop, with any backing up on the way, is launched, and it sails with the hull that came out. A dry run's boat is never launched or scored. | play.stet, voyage.stet |
 | A dry run starts with a whole boat on the recorded route, and each tick moves it as a real haul's would. It ends just when the boat is stuck, wholly in its goal, or out. Its heading is "Stuck", "Scraped" or "Clean" as the rule says. | haul.stet, dry_run.stet, play.stet, wording.stet |
 | Of the presses that were recorded, a ring is judged by the longest within 80 cm, and the first of equals. It's missed just when there's none. | ring.stet |
 | Each cell that a real haul loses counts once, against the turn whose room the mast was last in, and each haul starts from nothing. A dry run is offered just when that haul has lost something, and is of the turn that lost most, the first of equals. | losses.stet, play.stet |
+| A boat can back up just when it's in a real haul, isn't out, and its mast has been in a turn's room during that haul. It goes to where a dry run of the last such turn starts. Its hull, its losses and whether it was slowed stay as they were. | losses.stet, haul.stet, play.stet |
+| From there, the recorded presses get it out and it loses nothing more, however it has been scraped. | haul.stet, play.stet |
 | Only a haul or a dry run is given half pace, and a tick moves the boat the same at either. A haul counts as slowed just when it has had a tick at half pace before it's out, and stays so on every voyage. The verdict's sentence is given just when that alone costs the third star. | play.stet, wording.stet |
 | Each leak lets in the same water. The boat sinks exactly when it's full, which is when its gauge reaches 100%, and with no leaks it can't. It's home only after each mark in order. | voyage.stet |
 | The boat turns by its rudder and its veer, give or take a wander that only a scrape causes. The veer is toward the side that has lost more, and the rudder beats the veer and the wander together. This stops at a million radians, which is days of circling. | voyage.stet |
@@ -164,6 +166,9 @@ test builds all 999 houses, and none is refused.
 - That every dry run can be done. A test plays the recorded presses through every turn of all 999
   houses, and checks that each starts three seconds before its first ring and ends "Clean", with every
   ring "on time, on line".
+- That backing up skips no doorway, ends any pivot, and goes to the same place twice running. A test
+  backs up from every turn of all 999 houses, and finds the mast in the hall that leads to that turn's
+  room.
 - Which room and which rings are a turn's, that a dry run's goal is the next room, how its presses are
   recorded, and the centimeters and degrees in its report.
 - That the clock goes half as fast at half pace, and that the switch stays as it's set.
@@ -189,9 +194,9 @@ listened to them.
 site/src/rules/ has no vars or views. A basement is made by itinerary.stet, which records a route,
 then architect.stet, which proposes walls, and then plan.stet, which builds those that the boat
 misses. play.stet takes a house from its briefing to its verdict. dry_run.stet runs one turn,
-ring.stet judges its presses, and losses.stet finds where a haul went wrong. Outside that folder,
-game.stet holds the Play and runs its clock, paint/ draws the canvas, and views/ has the cards and
-gauges over it.
+ring.stet judges its presses, and losses.stet finds where a haul went wrong and which turn it can back
+up to. Outside that folder, game.stet holds the Play and runs its clock, paint/ draws the canvas, and
+views/ has the cards and gauges over it.
 
 The page uses Stet's look, dialogs, shortcuts, tooltips and icons. It leaves extra/data_table, since
 the houses and the turns are grids of buttons with nothing to sort, and extra/zoomable, since a press
