@@ -117,36 +117,55 @@ The brief leaves the rest open, and these were our choices:
 
 ## What's proved
 
-These hold for any plan and any presses. They say nothing about a call that panics, as one would if
-the boat went ten kilometers from the workshop.
+These hold for any floor plan and any presses. They're about the game's rules. That the page feeds the
+rules properly and shows their answers is only tested, apart from the last row. So is everything under
+"What's only tested", which the rules below take on trust.
+
+A *tick* is one step of the game, and there are 60 a second at full pace. A *haul* is one attempt to
+get the boat out. The boat's *middle* is the 40 cm square round its mast.
 
 | It's proved that | In site/src/rules/ |
 |-|-|
-| Each tick takes off exactly the cells that are in a wall at the boat's new position, at either pace and in a dry run too. Only a new start puts a cell back. | hull.stet, haul.stet, dry_run.stet, play.stet |
-| A compartment that's missing any of its cells has exactly one leak, and any other has none. | hull.stet |
-| The four bulkheads are 32 and 96 cm ahead of the mast and behind it. Each cell of a compartment lies between that compartment's bulkheads, on its side of the keel. | design.stet |
-| In every plan, pressing the button as the route recorded ends in the garden with every cell still there. That's by the same step that the player's presses go through, and **Watch it done** keeps to that route tick by tick. | plan.stet, route.stet, haul.stet, play.stet |
-| A push goes 2 cm straight ahead, or a third of that just after a scrape, unless the 40 cm square round the mast would meet a jamb or a closet, or wouldn't lie in any one room. A pivot turns it on the spot by at most three quarters of a degree, and keeps to one side. | pose.stet, carry.stet, haul.stet, walls.stet |
-| The boat can't be pushed through a wall. Its middle is never in one, and in a tick its mast goes at most 2 cm along each axis, all of it over floor. | haul.stet |
-| After each tick of a push, unless the boat is out, the prompt's word is "Stuck" if the mast didn't move, "Sliding" if it moved but not as it was aimed, and otherwise "Pushing". It's never "Stuck" after a tick in which the boat moved or turned. | haul.stet |
-| There's something left to launch, since the 80 cells that are within 20 cm of the mast always survive. | design.stet, haul.stet, play.stet |
-| A boat is out just when its mast and all that's left of it are in the garden, and it loses nothing after that. A push gets its mast there only through the back door. The start, the route's pivots and all the other doorways come before the back door. | plan.stet, haul.stet |
-| Only a boat that the player has hauled out from the workshop, with any backing up on the way, is launched, and it sails with the hull that came out. A dry run's boat is never launched or scored. | play.stet, voyage.stet |
-| A dry run starts with a whole boat on the recorded route, and each tick moves it as a real haul's would. It ends just when the boat is stuck, wholly in its goal, or out. Its heading is "Stuck", "Scraped" or "Clean" as the rule says. | haul.stet, dry_run.stet, play.stet, wording.stet |
-| Of the presses that were recorded, a ring is judged by the longest within 80 cm, and the first of equals. It's missed just when there's none. | ring.stet |
-| Each cell that a real haul loses counts once, against the turn whose room the mast was last in, and each haul starts from nothing. A dry run is offered just when that haul has lost something, and is of the turn that lost most, the first of equals. | losses.stet, play.stet |
-| A boat can back up just when it's in a real haul, isn't out, and its mast has been in a turn's room during that haul. It goes to where a dry run of the last such turn starts. Its hull, its losses and whether it was slowed stay as they were. | losses.stet, haul.stet, play.stet |
-| From there, the recorded presses get it out and it loses nothing more, however it has been scraped. | haul.stet, play.stet |
-| Only a haul or a dry run is given half pace, and a tick moves the boat the same at either. A haul counts as slowed just when it has had a tick at half pace before it's out, and stays so on every voyage. The verdict's sentence is given just when that alone costs the third star. | play.stet, wording.stet |
-| Each leak lets in the same water. The boat sinks exactly when it's full, which is when its gauge reaches 100%, and with no leaks it can't. It's home only after each mark in order. | voyage.stet |
-| The boat turns by its rudder and its veer, give or take a wander that only a scrape causes. The veer is toward the side that has lost more, and the rudder beats the veer and the wander together. This stops at a million radians, which is days of circling. | voyage.stet |
-| A score has no stars unless the boat got home. Then it has one with a leak, three with no scratch and no half pace, and otherwise two. Each voyage earns one score, for the house where it was sailed, and watching earns none. | logbook.stet, play.stet |
-| A house's number opens that house, whichever one the browser remembers. Anything that isn't a house opens the remembered one, with word of that just when something was asked for. The word lasts no longer than the first briefing. | play.stet |
-| The page enters no other score. Entering one changes no other house's best, and never makes its own worse. | ../app.stet, logbook.stet |
+| **The hull** | |
+| Each tick takes off just the cells that are then in a wall, at either pace and in a dry run too. Only a new start puts a cell back. | hull.stet, haul.stet, dry_run.stet, play.stet |
+| A compartment that has lost any cell has exactly one leak, and any other has none. | hull.stet |
+| The four bulkheads are 32 and 96 cm ahead of the mast and behind it. A compartment's cells lie between its bulkheads, on its side of the keel. | design.stet |
+| The 80 cells within 20 cm of the mast always survive, so there's something left to launch. | design.stet, haul.stet, play.stet |
+| **The basement** | |
+| A player who makes the recorded presses gets the boat out unscratched. **Watch it done** follows that same route. | plan.stet, route.stet, haul.stet, play.stet |
+| A push goes 2 cm straight ahead in a tick, or a third of that just after a scrape. It's hindered only if the boat's middle would meet a jamb or a closet, or wouldn't fit in any one room. | pose.stet, carry.stet, haul.stet, walls.stet |
+| A pivot turns the boat on the spot, by at most three quarters of a degree in a tick, and keeps to one side. | pose.stet, carry.stet, haul.stet |
+| The boat's middle never goes into a wall, and its mast never jumps one. | haul.stet |
+| While pushing, the prompt is "Stuck" if the mast didn't move, "Sliding" if it was turned aside, and otherwise "Pushing". A boat that has just moved or turned is never called stuck. | haul.stet |
+| A boat is out just when its mast and all that's left of it are in the garden. It loses nothing after that. | haul.stet |
+| The only way into the garden is the back door, which comes after every turn and every other doorway. | plan.stet, haul.stet |
+| **Backing up** | |
+| A boat can back up just when it's in a real haul, isn't out, and has had its mast in a turn's room. It goes to where a dry run of the last such turn starts. | losses.stet, haul.stet, play.stet |
+| Backing up mends nothing, takes nothing off, and doesn't undo half pace. | haul.stet, play.stet |
+| From there, the recorded presses get the boat out with no more loss, however it has been scraped. | haul.stet, play.stet |
+| **Dry runs and half pace** | |
+| A dry run starts with a whole boat on the recorded route, which moves as it would in a real haul. | haul.stet, dry_run.stet, play.stet |
+| A dry run is over just when the boat is stuck, wholly in the room that it's making for, or out. That the game asks this at every tick is only tested. | dry_run.stet |
+| Its report is headed "Stuck" if the boat was, else "Scraped" if anything was lost, else "Clean". | wording.stet |
+| A ring is judged by the longest press within 80 cm of it, and the first of equals. With no such press, it's missed. | ring.stet |
+| Each cell that a real haul loses counts once, against the turn whose room the mast was last in. Each haul counts afresh. | losses.stet, play.stet |
+| A haul offers a dry run just when it has lost something. That's of the turn that lost most, and the first of equals. | losses.stet, play.stet |
+| Half pace applies only to hauls and dry runs, and a tick moves the boat the same at either pace. | play.stet |
+| One tick of hauling at half pace costs that boat the third star on every voyage. The verdict blames half pace just when nothing else cost the star. That a boat which was never slowed can't be marked as slowed is only tested. | play.stet, logbook.stet, wording.stet |
+| **The pond** | |
+| Only a boat that the player has hauled out from the workshop, with any backing up on the way, is launched. It sails with the hull that came out. A dry run's boat is never launched or scored. | play.stet, voyage.stet |
+| Each leak lets in the same water. The boat sinks just when its gauge reaches 100%, and with no leaks it can't sink. | voyage.stet |
+| The boat is home only after reaching the three buoys and the jetty, in order. | voyage.stet |
+| An unscratched boat holds its course. A scraped one veers toward the side that has lost more, and may wander, but the rudder always wins. This covers any voyage short of days of circling. | voyage.stet |
+| **Scores and houses** | |
+| A boat that sinks gets no stars. One that gets home has one star if it leaks, three if it has no scratch and no half pace, and otherwise two. | logbook.stet |
+| A voyage earns one score when it gets home or sinks, for the house where it was sailed. Watching earns none. | play.stet |
+| Asking for a house by its number opens that house. Asking for anything else opens the remembered one, with a notice that lasts no longer than the first briefing. Asking for nothing opens it with no notice. | play.stet |
+| The page records no score but those that voyages earn. Recording one never makes a house's best worse, and changes no other house's. | ../app.stet, logbook.stet |
 
-The claims about the page rest on Stet's experimental model of one. The prover also assumes that six
-functions, such as `Carry.next`, `Haul.step` and `DryRun.new`, return where a claim calls them, as the
-game does.
+The proofs say nothing about a call that panics or never ends. The prover assumes that six functions,
+such as `Haul.step`, return where a claim calls them. The last row also rests on Stet's experimental
+model of a page.
 
 ## What's checked as it runs
 
@@ -156,8 +175,8 @@ test builds all 999 houses, and none is refused.
 
 ## What's only tested
 
-- That a heading's cosine and sine are those of its angle, so that a cell is where it's drawn. This is
-  tried at all 1,440 headings. That the planking is the outer 8 cm is tried for every cell.
+- Where each cell is as the boat turns, and so that a wall shaves it where it's drawn. This is tried at
+  all 1,440 headings. That the planking is the outer 8 cm is tried for every cell.
 - Which side the helpers choose, how a pivot gathers speed, and that a boat slides along a wall.
 - That a plan is worth playing. The proof would allow one whose only doorway is the back door. For all
   999 houses, tests check that every proposed wall is built, that there's no short cut, that no seam
@@ -171,7 +190,8 @@ test builds all 999 houses, and none is refused.
   room.
 - Which room and which rings are a turn's, that a dry run's goal is the next room, how its presses are
   recorded, and the centimeters and degrees in its report.
-- That the clock goes half as fast at half pace, and that the switch stays as it's set.
+- That the clock goes half as fast at half pace, that the page tells the rules which pace it's going
+  at, and that the switch stays as it's set.
 - On the pond: the boat's speed, that it goes the way that it points, the banks, how strong the veer
   is, that an evenly scraped boat does wander, how fast the water comes in, and that a good sailor can
   get home.
