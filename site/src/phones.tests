@@ -1,6 +1,6 @@
 // The page on small phones, either way up.
-import test_tabs { BoundingBox, BrowserTab, becomes_true, css, open_blank_tab, role, wait }
-import ./player { figures, finish_dry_run, haul_out, modes, sail_home, take_turns }
+import test_tabs { BoundingBox, BrowserTab, becomes_true, css, role, wait }
+import ./player { figures, finish_dry_run, haul_out, modes, open_phone, sail_home, take_turns }
 import ./rules/basement { Basement }
 import ./rules/haul { Haul }
 import ./rules/hull { Hull }
@@ -8,15 +8,6 @@ import ./rules/hull { Hull }
 with test_tabs
 
 const sizes = [(320, 568), (360, 640), (375, 553), (375, 667), (568, 320), (667, 375)]
-
-// Buttons have larger words on a touch screen.
-fn open_phone() -> BrowserTab {
-  tab = open_blank_tab()
-  tab.add_touch_screen()
-  tab.visit("/")
-  tab.set_frame_rate(10)
-  tab
-}
 
 // What's wrong with the screen that's showing, at each size.
 fn misfits(tab: BrowserTab) -> List<Text> {

@@ -1,5 +1,5 @@
 // Steps and questions that the page tests share.
-import test_tabs { BrowserTab, TestColor, becomes_true, css, open_tab, wait }
+import test_tabs { BrowserTab, TestColor, becomes_true, css, open_blank_tab, open_tab, wait }
 import ./rules/hull { Hull }
 import ./rules/samples { good_helm }
 import ./rules/voyage { Voyage }
@@ -9,6 +9,15 @@ pub const picture = css("canvas")
 // At ten frames a second, each frame is six ticks of the game.
 pub fn open_game(address: Str = "/") -> BrowserTab {
   tab = open_tab(address)
+  tab.set_frame_rate(10)
+  tab
+}
+
+// Buttons have larger words on a touch screen.
+pub fn open_phone() -> BrowserTab {
+  tab = open_blank_tab()
+  tab.add_touch_screen()
+  tab.visit("/")
   tab.set_frame_rate(10)
   tab
 }
@@ -45,6 +54,12 @@ pub fn let_go(tab: BrowserTab, grip: Grip) {
     :mouse => tab.pointer_up()
     :finger => tab.finger_up()
   }
+}
+
+// A point of the window, and so of the picture, which fills it.
+pub fn middle_of(tab: BrowserTab, target: Str) -> (F64, F64) {
+  box = tab.bounding_box(target)
+  (box.x + box.width / 2.0, box.y + box.height / 2.0)
 }
 
 pub fn doing(tab: BrowserTab) -> Text { tab.texts(css(".prompt strong")).join("") }
