@@ -1,5 +1,5 @@
 // Steps and questions that the page tests share.
-import test_tabs { BrowserTab, TestColor, becomes_true, css, open_blank_tab, open_tab, wait }
+import test_tabs { BoundingBox, BrowserTab, TestColor, becomes_true, css, open_blank_tab, open_tab, wait }
 import ./rules/hull { Hull }
 import ./rules/samples { good_helm }
 import ./rules/voyage { Voyage }
@@ -34,17 +34,18 @@ pub fn hold_space(tab: BrowserTab, time: Duration) {
   tab.key_up("space")
 }
 
-// The ways to hold the button. The pointers press a spot that no card or dialog covers.
+// The ways to hold the button. The pointers press a spot that no card or dialog covers, unless
+// they're given another.
 pub type Grip = key | mouse | finger
 
-pub fn take_hold(tab: BrowserTab, grip: Grip) {
+pub fn take_hold(tab: BrowserTab, grip: Grip, at: (F64, F64) = (1100.0, 400.0)) {
   match grip {
     :key => tab.key_down("space")
     :mouse => {
-      tab.point_at(picture, 1100.0, 400.0)
+      tab.point_at(picture, at.0, at.1)
       tab.pointer_down()
     }
-    :finger => tab.finger_down(picture, 1100.0, 400.0)
+    :finger => tab.finger_down(picture, at.0, at.1)
   }
 }
 
@@ -57,8 +58,7 @@ pub fn let_go(tab: BrowserTab, grip: Grip) {
 }
 
 // A point of the window, and so of the picture, which fills it.
-pub fn middle_of(tab: BrowserTab, target: Str) -> (F64, F64) {
-  box = tab.bounding_box(target)
+pub fn middle_of(box: BoundingBox) -> (F64, F64) {
   (box.x + box.width / 2.0, box.y + box.height / 2.0)
 }
 
