@@ -10,6 +10,9 @@ import ./paint/basement_scene { BasementScene }
 // Pressing anywhere on the picture holds the button. With a handler for moves, the canvas keeps
 // the pointer until it's let go, even if that's somewhere else. The page hears the release, since
 // the pause may be over the canvas by then.
+//
+// Left to the browser, a touch would end in a click on whatever is under the finger as it lifts,
+// which may be a card that has come up since.
 pub view Stage() {
   <canvas
     role="img"
@@ -17,6 +20,7 @@ pub view Stage() {
     on.mount={await animate(element)}
     on.pointerdown={if event.button == 0 and game.is_running { button.press(:pointer(event.id)) }}
     on.pointermove={}
+    on.touchstart={event.prevent_default()}
     on.contextmenu={if game.is_running { event.prevent_default() }}
   ></canvas>
 }
