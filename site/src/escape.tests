@@ -1,6 +1,8 @@
 // One Escape pauses a moving boat, whatever tip is showing.
-import test_tabs { becomes_true, role, wait }
-import ./player { figures, picture, start_pushing, take_turns }
+import test_tabs { BrowserTab, becomes_true, css, role, wait }
+import ./player {
+  figures, haul_out_of_first_house, open_game, picture, start_dry_run, start_pushing, take_turns,
+}
 
 with test_tabs
 
@@ -20,4 +22,66 @@ test "Escape pauses while the tip of a button that was clicked is showing" {
   take_turns(tab, [(4300ms, 2100ms)])
   expect becomes_true(30s, () => tab.is_visible("Launch her"))
   expect figures(tab)[..2] == ["100%", "0"]
+}
+
+type Motion = watching | practicing | hauling | sailing
+
+fn set_moving(motion: Motion) -> BrowserTab {
+  match motion {
+    :watching => {
+      tab = open_game()
+      tab.click("Watch it done")
+      tab
+    }
+    :practicing => start_dry_run("Turn 1, Laundry")
+    :hauling => start_pushing()
+    :sailing => {
+      tab = haul_out_of_first_house()
+      tab.click("Launch her")
+      tab
+    }
+  }
+}
+
+type Attention = mouse | focus
+
+// This finds the buttons in the page, so it covers any that are added later.
+test "one Escape pauses and one carries on, whichever button has the mouse or the focus" {
+  set_time_limit(300s)
+  motion = each(Motion.watching, Motion.practicing, Motion.hauling, Motion.sailing)
+  tab = set_moving(motion)
+  var ignored = List<(Text, Attention)>()
+  for index in 1..=tab.count(css(".tools button")) {
+    tool = css(".tools button:nth-child({index})")
+    for attention in Attention.all {
+      // A dry run would otherwise be over before the last button.
+      if motion == :practicing { tab.press("r") }
+      match attention {
+        :mouse => tab.hover(tool)
+        :focus => {
+          tab.point_at(picture, 600.0, 300.0)
+          tab.press("tab")
+          for _ in 0..4 {
+            if not tab.is_focused(tool) { tab.press("tab") }
+          }
+
+          expect tab.is_focused(tool)
+        }
+      }
+
+      wait(2s)
+      expect tab.is_visible(role(:tooltip)) or tab.attribute(tool, "data-tip") is none
+      tab.press("escape")
+      if not tab.is_visible("Tea break") {
+        ignored.push((tab.name_of(tool), attention))
+        continue
+      }
+
+      wait(1s)
+      tab.press("escape")
+      expect not tab.is_visible("Tea break")
+    }
+  }
+
+  expect ignored == []
 }
