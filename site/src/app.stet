@@ -1,4 +1,5 @@
 // The page: a canvas that fills the window, with the controls over it.
+import browser
 import icons { Icon }
 import widgets/dialog { Dialog }
 import widgets/shortcuts { Command }
@@ -48,9 +49,6 @@ fn press_key(event: KeyEvent) {
   } else if event.key == " " and game.is_running {
     event.prevent_default()
     button.press(:space)
-  } else if event.key == "Escape" and game.is_running {
-    event.prevent_default()
-    game.pause()
   } else if @listener.press(event, commands) is some(shortcut) {
     match shortcut {
       :pause => game.pause()
@@ -59,6 +57,16 @@ fn press_key(event: KeyEvent) {
       :mute => sound.toggle()
     }
   }
+}
+
+// A tip that's showing keeps Escape from the page's handlers, so this hears it first.
+task pause_on_escape {
+  window.on_keydown(event => {
+    if event.key == "Escape" and not event.repeat and game.is_running {
+      event.prevent_default()
+      game.pause()
+    }
+  }, capture: true)
 }
 
 // A key counts once, however long it's held. So one that's still down when a card or the pause
