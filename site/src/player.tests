@@ -1,5 +1,7 @@
 // Steps and questions that the page tests share.
-import test_tabs { BoundingBox, BrowserTab, TestColor, becomes_true, css, open_blank_tab, open_tab, wait }
+import test_tabs {
+  BoundingBox, BrowserTab, TestColor, becomes_true, css, open_blank_tab, open_tab, wait,
+}
 import ./rules/hull { Hull }
 import ./rules/samples { good_helm }
 import ./rules/voyage { Voyage }
