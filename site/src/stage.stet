@@ -45,7 +45,7 @@ type Film { scene_number: Int, take_number: Int, scene: Scene, camera: Camera }
 
 fn Film.new(screen: Screen) -> Film {
   scene: Scene = match game.voyage {
-    some(voyage) => :outdoors(PondScene(voyage))
+    some(_) => :outdoors(PondScene())
     none => :indoors(BasementScene(game.basement, game.haul))
   }
 

@@ -1,5 +1,5 @@
 // The boat, seen from above. It's painted on a canvas of its own, from which the lost cells are
-// rubbed out, and that's only done again when the hull changes.
+// rubbed out, and that's only done again when the hull changes or the browser has lost it.
 import browser
 import math { pi, tau }
 import ../rules/design { Bay, Cell, Compartment, cell_size, half_beam, half_length }
@@ -23,16 +23,16 @@ fn new_sheet() -> Pen {
   canvas = document.create_element("canvas")
   canvas.width = 2.0 * reach_x * pixels_a_cm
   canvas.height = 2.0 * reach_y * pixels_a_cm
-  pen = canvas.get_context("2d") else panic("this browser can't draw on a canvas")
-  pen.scale(pixels_a_cm, pixels_a_cm)
-  pen.translate(reach_x, reach_y)
-  pen.line_join = :round
-  pen
+  canvas.get_context("2d") else panic("this browser can't draw on a canvas")
 }
 
-// A hull only ever loses cells, so their count says whether it has changed.
+// When the browser restarts its graphics, it clears each canvas and resets its pen.
+fn is_blank(sheet: Pen) -> Bool { sheet.get_transform().is_identity }
+
+// This has to be called in every frame. A hull only ever loses cells, so their count says whether
+// it has changed.
 pub fn BoatSprite.update(edit self, hull: Hull) {
-  if @lost_count == hull.lost.size { return }
+  if @lost_count == hull.lost.size and not is_blank(@picture) and not is_blank(@shadow) { return }
   @lost_count = hull.lost.size
   wipe(@picture)
   paint_woodwork(@picture)
@@ -51,6 +51,8 @@ pub fn BoatSprite.paint(self, pen: Pen, place: Placement) {
 }
 
 fn wipe(pen: Pen) {
+  pen.set_transform(pixels_a_cm, 0, 0, pixels_a_cm, reach_x * pixels_a_cm, reach_y * pixels_a_cm)
+  pen.line_join = :round
   pen.global_composite_operation = :source_over
   pen.clear_rect(-reach_x, -reach_y, 2.0 * reach_x, 2.0 * reach_y)
 }

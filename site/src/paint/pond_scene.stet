@@ -23,18 +23,17 @@ pub type PondScene {
   seconds_over: F64 = 0.0,
 }
 
-pub fn PondScene.new(voyage: Voyage) -> PondScene {
-  var sprite = BoatSprite()
-  sprite.update(voyage.hull)
+pub fn PondScene.new() -> PondScene {
   ducks = List.filled_by(duck_count, duck => Placement {
     position: Vector { x: 2200.0 * noise(duck, 3) - 1000.0, y: 1300.0 * noise(duck, 8) - 650.0 },
     angle: F64(duck),
   })
 
-  PondScene { sprite, ducks }
+  PondScene { sprite: BoatSprite(), ducks }
 }
 
 pub fn PondScene.advance(edit self, voyage: Voyage, boat: Placement, seconds: F64) {
+  @sprite.update(voyage.hull)
   @time += seconds
   if voyage.outcome != :afloat { @seconds_over += seconds }
   for edit duck in @ducks { swim(edit duck, boat.position, seconds) }
