@@ -1,8 +1,10 @@
 // The second click on a button that sets the boat off doesn't pivot it.
-import test_tabs { BrowserTab, wait }
+import test_tabs { BrowserTab, becomes_true, css, role, wait }
 import ./player {
-  Grip, boat_on_plan, hold_space, let_go, middle_of, open_game, start_pushing, take_hold,
+  Grip, boat_on_plan, doing, finish_dry_run, haul_out, hold_space, let_go, middle_of, open_game,
+  open_phone, sail_home, start_pushing, take_hold,
 }
+import ./rules/hull { Hull }
 
 with test_tabs
 
@@ -65,4 +67,144 @@ test "a press counts straight after carrying on" {
   tab.press("p")
   choose_twice(tab, :mouse, "Carry on")
   expect boat_on_plan(tab).2 == tapped
+}
+
+test "it goes by when and where the press begins, at either pace and however long it's held" {
+  set_time_limit(300s)
+  tab = open_game()
+  if each(false, true) {
+    tab.click("Dry run")
+    tab.click(role(:switch, "Half pace"))
+    tab.click("Close")
+  }
+
+  box = tab.bounding_box("Start pushing")
+  (left, right, top, bottom) = (box.x, box.x + box.width, box.y, box.y + box.height)
+  (x, y) = middle_of(box)
+  var wrong = List<(Duration, (F64, F64), Grip)>()
+  for (delay, spot, expected) in [
+    (0ms, (x, y), "Pushing"),
+    (490ms, (x, y), "Pushing"),
+    (510ms, (x, y), "Pivoting"),
+    (200ms, (left + 2.0, top + 2.0), "Pushing"),
+    (200ms, (right - 2.0, bottom - 2.0), "Pushing"),
+    (200ms, (left - 2.0, y), "Pivoting"),
+    (200ms, (right + 2.0, y), "Pivoting"),
+    (200ms, (x, top - 2.0), "Pivoting"),
+    (200ms, (x, bottom + 2.0), "Pivoting"),
+  ] {
+    for grip in [Grip.mouse, Grip.finger, Grip.key] {
+      // A key can choose the button too, and the press is then the mouse's.
+      if grip == :key {
+        tab.press_in("Start pushing", "enter")
+      } else {
+        _ = choose(tab, grip, "Start pushing")
+      }
+
+      pointer = if grip == :key { Grip.mouse } else { grip }
+      wait(delay)
+      take_hold(tab, pointer, at: spot)
+      wait(700ms)
+      if doing(tab) != expected { wrong.push((delay, spot, grip)) }
+      let_go(tab, pointer)
+      tab.press("p")
+      tab.click("Back to the workshop")
+    }
+  }
+
+  expect wrong == []
+}
+
+test "a press after carrying on counts, even within half a second of the start" {
+  tab = open_game()
+  spot = choose(tab, :mouse, "Start pushing")
+  tab.press("p")
+  tab.click("Carry on")
+  wait(200ms)
+  press_briefly(tab, :mouse, spot)
+  expect boat_on_plan(tab).2 == tapped
+}
+
+// Each screen has the buttons that leave a boat moving, and what a second press then makes of it.
+table Screen | outcomes: Str {
+  briefing   | "Start pushing: Pushing; Watch it done: Button up"
+  turns      | "Turn 1, Laundry: Pushing; Turn 2, Boiler room: Pushing"
+  watching   | "My turn: Pushing; Mute: Button up"
+  hauling    | "Start again: Pushing; Mute: Pushing"
+  pause      | "Dry run turn 1: Pushing; Back up to turn 1: Pushing; Carry on: Pivoting"
+  report     | "Again: Pushing; Next turn: Pushing"
+  inspection | "Launch her: Steering; Try the basement again: Pushing; Dry run turn 2: Pushing"
+  sailing    | "Start again: Bailing; Mute: Bailing"
+  sunk       | "Try the basement again: Pushing; Sail again: Steering"
+  home       | "Try the basement again: Pushing"
+}
+
+fn go_to(tab: BrowserTab, screen: Screen) {
+  tab.visit("/?house=1")
+  tab.set_frame_rate(10)
+  match screen {
+    :briefing => {}
+    :turns => tab.click("Dry run")
+    :watching => tab.click("Watch it done")
+    :hauling => {
+      tab.click("Start pushing")
+      wait(1s)
+    }
+    :pause => {
+      tab.click("Start pushing")
+      wait(7s)
+      tab.press("p")
+    }
+    :report => {
+      tab.click("Dry run")
+      tab.click("Turn 1, Laundry")
+      _ = finish_dry_run(tab, [(3s, 2100ms)])
+    }
+    :inspection | :sailing | :sunk => {
+      haul_out(tab, [(5500ms, 2100ms), (4900ms, 2100ms)])
+      if screen != :inspection { tab.click("Launch her") }
+      if screen == :sunk { expect becomes_true(40s, () => tab.is_visible("Sail again")) }
+    }
+    :home => {
+      haul_out(tab, [(5500ms, 2100ms), (5300ms, 2100ms)])
+      tab.click("Launch her")
+      _ = sail_home(tab, Hull())
+      expect becomes_true(2s, () => tab.is_visible("Worth every year"))
+    }
+  }
+}
+
+// This finds the buttons in the page, so one that's added later has to be given its outcome.
+test "a second press is ignored after just the buttons that start a haul or a dry run, or back up" {
+  set_time_limit(600s)
+  screen = Screen.all[each(0..Screen.all.size)]
+  tab = open_phone()
+  tab.resize(375, 667)
+  go_to(tab, screen)
+  front = ["dialog", ".sheet", ".tools"].first_where(part => tab.is_visible(css(part)))
+    else panic("there are no buttons")
+  labels = tab.texts(css("{front} button"))
+  var outcomes = List<Text>()
+  for index, text in labels {
+    if index > 0 { go_to(tab, screen) }
+    label = if text.is_empty() {
+      tab.name_of(css(".tools > :nth-child({index + 1})"))
+    } else {
+      text
+    }
+
+    box = tab.bounding_box(label)
+    tab.click(label)
+    wait(200ms)
+    if tab.is_visible(css(".sheet, dialog")) { continue }
+
+    // This is near the button's left end, since another takes the place of most of "My turn".
+    tab.point_at(css("main"), box.x + 4.0, middle_of(box).1)
+    tab.pointer_down()
+    wait(200ms)
+    outcomes.push("{label}: {doing(tab)}")
+    tab.pointer_up()
+  }
+
+  expect outcomes.join("; ") == screen.outcomes
 }
