@@ -15,6 +15,7 @@ import ./stage { Stage }
 import ./views/cards { Briefing, Inspection, Verdict }
 import ./views/hud { HaulingHud, SailingHud }
 import ./views/practice { HalfPace, PracticeWorstTurn, Report }
+import ./views/start_button { StartButton }
 
 // These cover every handler and task. The clock gives the game the player's button.
 claim before Play.tick(_, pressed, _) { button.read returned pressed }
@@ -107,7 +108,7 @@ view Page() {
 view Toolbar() {
   <div class="tools">
     if game.phase == :watching {
-      <button class="my-turn" on.click={game.start_hauling()}>"My turn"</button>
+      <StartButton class="my-turn" on.click={game.start_hauling()}>"My turn"</StartButton>
     } else if game.is_moving {
       <button
         aria-label="Start again"
@@ -149,7 +150,7 @@ view Paused() {
       <button on.click={game.give_up()}>"Back to the workshop"</button>
       <PracticeWorstTurn/>
       if game.turn_to_retake is some(turn) {
-        <button on.click={game.back_up()}>"Back up to turn {turn}"</button>
+        <StartButton on.click={game.back_up()}>"Back up to turn {turn}"</StartButton>
       }
       <button class="primary" autofocus on.click={game.resume()}>"Carry on"</button>
     </footer>

@@ -100,7 +100,11 @@ pub fn give_up() {
 
 pub fn choose_pace(chosen: Pace) { @chosen_pace = chosen }
 
-pub fn pause() { @is_paused = @is_moving }
+// Every press counts after carrying on, since the boat may be at a ring.
+pub fn pause() {
+  @is_paused = @is_moving
+  button.forget_start()
+}
 
 pub fn resume() {
   @is_paused = false

@@ -18,11 +18,17 @@ pub view Stage() {
     role="img"
     aria-label="The boat, seen from above"
     on.mount={await animate(element)}
-    on.pointerdown={if event.button == 0 and game.is_running { button.press(:pointer(event.id)) }}
+    on.pointerdown={press(event)}
     on.pointermove={}
     on.touchstart={event.prevent_default()}
     on.contextmenu={if game.is_running { event.prevent_default() }}
   ></canvas>
+}
+
+fn press(event: PointerEvent) {
+  if event.button == 0 and game.is_running and not button.is_second_click(event) {
+    button.press(:pointer(event.id))
+  }
 }
 
 fn animate(canvas: HTMLCanvasElement) {

@@ -12,6 +12,7 @@ import ../rules/wording {
 import ./diagrams { Damage, FloorPlan }
 import ./houses { HousePicker, Stars }
 import ./practice { ChooseTurn, PracticeWorstTurn }
+import ./start_button { StartButton }
 
 pub view Briefing() {
   <section class="sheet" aria-label="Before you start">
@@ -50,7 +51,9 @@ pub view Briefing() {
       </li>
     </ul>
     <footer>
-      <button class="primary" autofocus on.click={game.start_hauling()}>"Start pushing"</button>
+      <StartButton class="primary" autofocus on.click={game.start_hauling()}>
+        "Start pushing"
+      </StartButton>
       <button on.click={game.watch_route()}>"Watch it done"</button>
       <ChooseTurn/>
       <ChooseHouse/>
@@ -78,7 +81,7 @@ pub view Inspection() {
     </p>
     <footer>
       <button class="primary" autofocus on.click={game.launch()}>"Launch her"</button>
-      <button on.click={game.start_hauling()}>"Try the basement again"</button>
+      <StartButton on.click={game.start_hauling()}>"Try the basement again"</StartButton>
       <PracticeWorstTurn/>
     </footer>
   </section>
@@ -112,11 +115,11 @@ pub view Verdict(voyage: Voyage) {
         <button class="primary" autofocus on.click={game.move_to(house)}>
           "On to number {house}"
         </button>
-        <button on.click={game.start_hauling()}>"Try the basement again"</button>
+        <StartButton on.click={game.start_hauling()}>"Try the basement again"</StartButton>
       } else {
-        <button class="primary" autofocus on.click={game.start_hauling()}>
+        <StartButton class="primary" autofocus on.click={game.start_hauling()}>
           "Try the basement again"
-        </button>
+        </StartButton>
         <button on.click={game.launch()}>"Sail again"</button>
       }
       <ChooseHouse/>

@@ -4,6 +4,7 @@ import ../game
 import ../rules/dry_run { DryRun }
 import ../rules/wording { dry_run_title, mark_text, percent_text, turn_name }
 import ./diagrams { Damage }
+import ./start_button { StartButton }
 
 pub view ChooseTurn() {
   var is_choosing = false
@@ -17,7 +18,7 @@ view TurnList(on.close) {
     <h2>"Practice a turn"</h2>
     <div class="turns">
       for turn in 1..=game.basement.turns.size {
-        <button on.click={game.practice(turn)}>{turn_name(game.basement, turn)}</button>
+        <StartButton on.click={game.practice(turn)}>{turn_name(game.basement, turn)}</StartButton>
       }
     </div>
     <footer><HalfPace/><button on.click={on.close()}>"Close"</button></footer>
@@ -27,7 +28,7 @@ view TurnList(on.close) {
 // This shows once a real haul has lost something.
 pub view PracticeWorstTurn() {
   if game.worst_turn is some(turn) {
-    <button on.click={game.practice(turn)}>"Dry run turn {turn}"</button>
+    <StartButton on.click={game.practice(turn)}>"Dry run turn {turn}"</StartButton>
   }
 }
 
@@ -49,9 +50,9 @@ pub view Report(run: DryRun) {
     </ul>
     <HalfPace/>
     <footer>
-      <button class="primary" autofocus on.click={game.start_again()}>"Again"</button>
+      <StartButton class="primary" autofocus on.click={game.start_again()}>"Again"</StartButton>
       if run.turn < game.basement.turns.size {
-        <button on.click={game.practice(run.turn + 1)}>"Next turn"</button>
+        <StartButton on.click={game.practice(run.turn + 1)}>"Next turn"</StartButton>
       }
       <button on.click={game.give_up()}>"Back to the workshop"</button>
     </footer>
