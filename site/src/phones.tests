@@ -1,6 +1,9 @@
 // The page on small phones, either way up.
 import test_tabs { BoundingBox, BrowserTab, becomes_true, css, role, wait }
-import ./player { figures, finish_dry_run, haul_out, modes, open_phone, sail_home, take_turns }
+import ./player {
+  doing, figures, finish_dry_run, haul_out, let_go, middle_of, take_hold, modes, open_phone,
+  sail_home, take_turns,
+}
 import ./rules/basement { Basement }
 import ./rules/haul { Haul }
 import ./rules/hull { Hull }
@@ -21,7 +24,7 @@ fn misfits(tab: BrowserTab) -> List<Text> {
 // This goes by where things are in the page, so it covers any that are added later.
 fn faults_on(tab: BrowserTab, screen: BoundingBox) -> List<Text> {
   var faults = List<Text>()
-  if not are_laid_out(tab, "main > :is(section, p), .tools > *", screen) {
+  if not are_laid_out(tab, "main > :is(section, p), .tools > *, body > :not(main)", screen) {
     faults.push("a part is covered or off the screen")
   }
 
@@ -191,6 +194,63 @@ test "the verdict has room for the word about half pace" {
   tab.click("Launch her")
   _ = sail_home(tab, Hull())
   expect becomes_true(2s, () => tab.is_visible("Half pace earns two stars at most."))
+  expect misfits(tab) == []
+}
+
+const notice = "Your changes couldn't be saved on this device."
+
+fn choose_house(tab: BrowserTab, house: Int) {
+  tab.click("Choose a house")
+  tab.click(css(".houses button:nth-child({house})"))
+}
+
+// What the prompt says while a finger is on it, at each size.
+fn doings_under_finger(tab: BrowserTab) -> List<Text> {
+  sizes.map(((width, height)) => {
+    tab.resize(width, height)
+    take_hold(tab, :finger, at: middle_of(tab.bounding_box(css(".prompt"))))
+    wait(100ms)
+    words = doing(tab)
+    let_go(tab, :finger)
+    wait(100ms)
+    words
+  })
+}
+
+test "the briefing says that a save failed, and that hides nothing there or while the boat moves" {
+  set_time_limit(300s)
+  tab = open_phone()
+  tab.set_storage_full(true)
+  choose_house(tab, 2)
+  choose_house(tab, 1)
+  expect tab.is_visible(notice) and misfits(tab) == []
+  tab.click("Start pushing")
+  expect misfits(tab) == []
+  wait(600ms)
+  expect doings_under_finger(tab) == List.filled(6, Text("Pivoting"))
+  tab.press("r")
+  take_turns(tab, [(5500ms, 2100ms), (4900ms, 2100ms)])
+  expect becomes_true(30s, () => tab.is_visible("Launch her"))
+  expect misfits(tab) == [] and figures(tab)[..2] == ["90.2%", "4"]
+  tab.click("Launch her")
+  expect misfits(tab) == []
+  expect doings_under_finger(tab) == List.filled(6, Text("Steering"))
+}
+
+test "the verdict says that its score wasn't saved, just when it wasn't" {
+  set_time_limit(300s)
+  is_full = each(true, false)
+  tab = open_phone()
+  tab.resize(375, 667)
+  choose_house(tab, 2)
+  choose_house(tab, 1)
+  expect not tab.is_visible(notice)
+  tab.set_storage_full(is_full)
+  haul_out(tab, [(5500ms, 2100ms), (5300ms, 2100ms)])
+  tab.click("Launch her")
+  _ = sail_home(tab, Hull())
+  expect becomes_true(2s, () => tab.is_visible("Worth every year"))
+  expect tab.is_visible(notice) == is_full and tab.count(css(".awards .earned")) == 3
   expect misfits(tab) == []
 }
 
