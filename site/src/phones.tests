@@ -11,9 +11,29 @@ import ./rules/hull { Hull }
 with test_tabs
 
 const sizes = [(320, 568), (360, 640), (375, 553), (375, 667), (568, 320), (667, 375)]
+const notice = "Your changes couldn't be saved on this device."
 
-// What's wrong with the screen that's showing, at each size.
+// What's wrong with the screen that's showing, both as it is and once a save has failed.
 fn misfits(tab: BrowserTab) -> List<Text> {
+  var faults = misfits_as_it_is(tab)
+
+  // Muting is saved, and it's the one save that can be made on any screen but a dialog.
+  if tab.is_visible(css("dialog")) { return faults }
+  tab.set_storage_full(true)
+  tab.press("m")
+  faults.extend(misfits_as_it_is(tab).map(fault => "after a failed save, {fault}"))
+  must_tell = tab.is_visible(role(:region, "Before you start"))
+    or tab.is_visible(role(:region, "The verdict"))
+  if must_tell and not tab.is_visible(notice) {
+    faults.push("the player isn't told of a failed save")
+  }
+
+  tab.set_storage_full(false)
+  tab.press("m")
+  faults
+}
+
+fn misfits_as_it_is(tab: BrowserTab) -> List<Text> {
   sizes.flat_map(((width, height)) => {
     tab.resize(width, height)
     screen = BoundingBox { x: 0.0, y: 0.0, width: F64(width), height: F64(height) }
@@ -197,8 +217,6 @@ test "the verdict has room for the word about half pace" {
   expect misfits(tab) == []
 }
 
-const notice = "Your changes couldn't be saved on this device."
-
 fn choose_house(tab: BrowserTab, house: Int) {
   tab.click("Choose a house")
   tab.click(css(".houses button:nth-child({house})"))
@@ -223,17 +241,17 @@ test "the briefing says that a save failed, and that hides nothing there or whil
   tab.set_storage_full(true)
   choose_house(tab, 2)
   choose_house(tab, 1)
-  expect tab.is_visible(notice) and misfits(tab) == []
+  expect tab.is_visible(notice) and misfits_as_it_is(tab) == []
   tab.click("Start pushing")
-  expect misfits(tab) == []
+  expect misfits_as_it_is(tab) == []
   wait(600ms)
   expect doings_under_finger(tab) == List.filled(6, Text("Pivoting"))
   tab.press("r")
   take_turns(tab, [(5500ms, 2100ms), (4900ms, 2100ms)])
   expect becomes_true(30s, () => tab.is_visible("Launch her"))
-  expect misfits(tab) == [] and figures(tab)[..2] == ["90.2%", "4"]
+  expect misfits_as_it_is(tab) == [] and figures(tab)[..2] == ["90.2%", "4"]
   tab.click("Launch her")
-  expect misfits(tab) == []
+  expect misfits_as_it_is(tab) == []
   expect doings_under_finger(tab) == List.filled(6, Text("Steering"))
 }
 
@@ -251,7 +269,7 @@ test "the verdict says that its score wasn't saved, just when it wasn't" {
   _ = sail_home(tab, Hull())
   expect becomes_true(2s, () => tab.is_visible("Worth every year"))
   expect tab.is_visible(notice) == is_full and tab.count(css(".awards .earned")) == 3
-  expect misfits(tab) == []
+  expect misfits_as_it_is(tab) == []
 }
 
 // What `haul_out` leaves of the boat, by the rules alone.
