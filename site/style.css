@@ -166,7 +166,7 @@ footer > button:not(.primary):hover { background: #e3cfa4 }
 }
 
 .sheet > p { margin: 0; font-size: 0.95rem; line-height: 1.35 }
-.missing-house { color: #b8372b }
+.missing-house, .failed-save { color: #b8372b }
 .sheet .figures { justify-content: space-between }
 
 .sheet > footer {
@@ -340,6 +340,7 @@ footer > button:not(.primary):hover { background: #e3cfa4 }
 
 @media (max-height: 440px) and (orientation: landscape) {
   .sheet { left: var(--edge); gap: 6px; width: min(490px, 100% - 44px - 3 * var(--edge)) }
+  .missing-house + .failed-save { margin-top: -6px }
   .awards li { gap: 2px }
   .awards svg { width: 26px; height: 26px }
 

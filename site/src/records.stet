@@ -4,7 +4,8 @@ import ./rules/house { House }
 import ./rules/logbook { Logbook, Score }
 import ./rules/play { Award }
 
-live saved = storage.slot("logbook", Logbook())
+live saved = storage.slot("logbook", Logbook(), shows_notice: false)
+pub live has_save_failed = @saved.has_failed
 
 pub fn best_in(house: House) -> Score? { @saved.value.best.get(house) }
 

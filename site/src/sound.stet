@@ -4,8 +4,9 @@ import storage
 import ./game
 import ./rules/cues { Cue, Tally }
 
-live muted = storage.slot("muted", false)
+live muted = storage.slot("muted", false, shows_notice: false)
 pub live is_muted = @muted.value
+pub live has_save_failed = @muted.has_failed
 
 // A browser allows sound only after a click or a key press, so this is made for the first sound.
 var audio: AudioContext? = none

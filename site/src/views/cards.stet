@@ -9,6 +9,7 @@ import ../rules/voyage { Voyage }
 import ../rules/wording {
   course_report, inspection_title, leak_report, pace_remark, percent_text, verdict,
 }
+import ../sound
 import ./diagrams { Damage, FloorPlan }
 import ./houses { HousePicker, Stars }
 import ./practice { ChooseTurn, PracticeWorstTurn }
@@ -23,6 +24,7 @@ pub view Briefing() {
     if game.is_stand_in {
       <p class="missing-house">"There’s no such house, so here’s number {game.basement.house}."</p>
     }
+    <FailedSave/>
     <figure class="blueprint">
       <FloorPlan basement={game.basement} boat={game.place}/>
       <figcaption>
@@ -93,6 +95,7 @@ pub view Verdict(voyage: Voyage) {
 
   <section class="sheet" aria-label="The verdict">
     <header><h2>{@words.0}</h2><p>{@words.1}</p></header>
+    <FailedSave/>
     <ul class="awards">
       for star in Star.all {
         <li class.earned={star.is_earned_by(voyage, game.hauled_at)}>
@@ -125,6 +128,13 @@ pub view Verdict(voyage: Voyage) {
       <ChooseHouse/>
     </footer>
   </section>
+}
+
+// This is a line of the card, since Stet's own notice would lie over the game until it's dismissed.
+view FailedSave() {
+  if records.has_save_failed or sound.has_save_failed {
+    <p class="failed-save" role="alert">"Your changes couldn't be saved on this device."</p>
+  }
 }
 
 view ChooseHouse() {
