@@ -21,18 +21,41 @@ of the basement, and then sail whatever the doorways have left of it.
   exist opens that one too, and the briefing says so until the player starts, watches,
   practices or chooses.
 - P or Escape pauses, B backs up, R starts again and M mutes. A key counts once however long it's
-  held, and B, R and M do nothing in a pause. Best scores are kept in the browser.
+  held, and B, R and M do nothing in a pause. One Escape is enough, whatever tip is showing. P, B, R
+  and M go by the letter that's typed, and not by the key's place.
+- Best scores are kept in the browser. If a score, the chosen house or muting can't be saved, a line
+  on the briefing and on the verdict says so, until the next such save works. It covers nothing, and
+  doesn't show while the boat moves.
+- If the browser restarts its graphics, the same picture comes back, and the game is untouched.
 
 On a phone as small as 320 by 568, either way up, all the words and buttons of each card, the list of
 turns and the pause show without scrolling, and nothing covers a gauge while the boat moves. The card
-takes more of the screen, and its drawing shrinks or goes.
+takes more of the screen, and its drawing shrinks or goes. The list of houses may scroll, and so may a
+card in a short laptop window.
 
 It's written in Stet, whose pages are experimental. It has only been tried in Chromium.
 
     stet run --watch    # serves it at http://127.0.0.1:8080, and needs Node 22.15 or later
     stet test           # runs the tests, some of them in Chromium
+                        # with --scripts, it also restarts Chromium's graphics
     stet prove          # proves the claims
     stet release        # writes the site to site/dist
+
+## Presses
+
+**One press does one thing.** It never both works the boat and chooses a button. So a press that began
+on the picture or the prompt chooses nothing on a card or a pause that comes up under it. A fresh tap
+works at once.
+
+**A double click doesn't turn the boat.** After choosing a button that starts a haul or a dry run, or
+backs up, a mouse or finger press doesn't pivot if it begins within half a second, at either pace, and
+where that button was. That's so however long it's held. Every other press counts, including Space,
+and any press after "Carry on", since the boat may be at a ring. Launching isn't such a button, and nor
+are the keys R and B.
+
+The page can't know what a second click means, so that rule has a limit. A double click that's slower,
+or that strays off the button, or that's on "Carry on", still turns the boat. And a press that was meant
+as a pivot is lost if it's that soon and in that place.
 
 ## Backing up
 
@@ -54,6 +77,7 @@ star that half pace has cost. Nothing about it is saved.
 **A dry run** starts a whole boat on the recorded route, three seconds of pushing before a turn's
 first ring. It's hauled like any other, and "Start again" repeats it. It ends once the boat is stuck,
 or its mast and all that's left of it are in the next turn's room, or the garden after the last turn.
+One that's sliding goes on, however slowly.
 
 **Its report** is headed "Stuck" if the boat was, else "Scraped" if anything was lost, else "Clean".
 Each ring gets a line, as in "Ring 1: 24 cm late, 5° too far".
@@ -199,8 +223,13 @@ test builds all 999 houses, and none is refused.
   change the remembered house, and that Back gains no step.
 - That the cards, the list of turns, the pause and the gauges fit at 320 by 568, 360 by 640, 375 by
   553, 375 by 667, 568 by 320 and 667 by 375, with house 999, eight turns, three rings, ten breaches
-  and a boat that gets home. That's with a touch screen, in the fonts of the machine that runs the
-  tests, and not on a real phone.
+  and a boat that gets home. The cards and the gauges are tried again after a failed save. That's with
+  a touch screen, in the fonts of the machine that runs the tests, and not on a real phone.
+- That one press does one thing, which is tried over each control of each card and the pause. That a
+  second click doesn't pivot, which is tried after each button that sets the boat off. That one Escape
+  pauses, with the mouse or the focus on each toolbar button. The finger in these is emulated.
+- That the same picture comes back after the graphics restart. test/graphics_restart.mjs ends
+  Chromium's GPU process, and compares every pixel on the briefing, in the basement and on the pond.
 - The page: its keys and touches, its clock, that each card comes up, that a score is saved and that
   nothing erases it, and all that it shows. That includes the bulkheads and the breached compartments
   in both pictures. Tests play whole games, and read back the figures, both diagrams and some pixels
@@ -221,4 +250,4 @@ views/ has the cards and gauges over it.
 The page uses Stet's look, dialogs, shortcuts, tooltips and icons. It leaves extra/data_table, since
 the houses and the turns are grids of buttons with nothing to sort, and extra/zoomable, since a press
 on the picture is the game's button. It leaves the toasts too, because the builder's remarks have to
-come from where he stands.
+come from where he stands, and the word of a failed save mustn't cover anything.
