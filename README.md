@@ -50,8 +50,8 @@ works at once.
 **A double click doesn't turn the boat.** After choosing a button that starts a haul or a dry run, or
 backs up, a mouse or finger press doesn't pivot if it begins within half a second, at either pace, and
 where that button was. That's so however long it's held. Every other press counts, including Space,
-and any press after "Carry on", since the boat may be at a ring. Launching isn't such a button, and nor
-are the keys R and B.
+and any press after "Carry on", since the boat may be at a ring. So does a press after a launch, or
+after the keys R and B.
 
 The page can't know what a second click means, so that rule has a limit. A double click that's slower,
 or that strays off the button, or that's on "Carry on", still turns the boat. And a press that was meant
