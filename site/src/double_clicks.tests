@@ -1,5 +1,6 @@
 // The second click on a button that sets the boat off doesn't pivot it.
 import test_tabs { BrowserTab, becomes_true, css, role, wait }
+import ./first_house { clean_haul, leaky_haul, turn_from_run_up }
 import ./player {
   Grip, boat_on_plan, doing, finish_dry_run, haul_out, hold_space, let_go, middle_of, open_game,
   open_phone, sail_home, start_pushing, take_hold,
@@ -8,8 +9,8 @@ import ./rules/hull { Hull }
 
 with test_tabs
 
-// Chooses a button, and returns the spot where it was.
-fn choose(tab: BrowserTab, grip: Grip, label: Str) -> (F64, F64) {
+// Returns the spot where the button was.
+fn click_or_tap(tab: BrowserTab, grip: Grip, label: Str) -> (F64, F64) {
   spot = middle_of(tab.bounding_box(label))
   if grip == :finger { tab.tap(label) } else { tab.click(label) }
   spot
@@ -22,8 +23,8 @@ fn press_briefly(tab: BrowserTab, grip: Grip, spot: (F64, F64)) {
 }
 
 // This takes 0.3 s.
-fn choose_twice(tab: BrowserTab, grip: Grip, label: Str) {
-  spot = choose(tab, grip, label)
+fn double_click(tab: BrowserTab, grip: Grip, label: Str) {
+  spot = click_or_tap(tab, grip, label)
   wait(200ms)
   press_briefly(tab, grip, spot)
 }
@@ -32,18 +33,18 @@ test "two clicks or taps start a haul, back up or start a dry run just as one do
   set_time_limit(120s)
   grip = each(Grip.mouse, Grip.finger)
   tab = open_game()
-  choose_twice(tab, grip, "Start pushing")
+  double_click(tab, grip, "Start pushing")
   wait(5200ms)
   expect boat_on_plan(tab) == (660, 0, 0)
   hold_space(tab, 1s)
   tab.press("p")
-  choose_twice(tab, grip, "Back up to turn 1")
+  double_click(tab, grip, "Back up to turn 1")
   wait(2700ms)
   expect boat_on_plan(tab) == (660, 0, 0)
   tab.press("p")
   tab.click("Back to the workshop")
   tab.click("Dry run")
-  choose_twice(tab, grip, "Turn 1, Laundry")
+  double_click(tab, grip, "Turn 1, Laundry")
   wait(2700ms)
   expect boat_on_plan(tab) == (660, 0, 0)
 }
@@ -53,7 +54,7 @@ const tapped = 359
 
 test "a press counts if it's later, or somewhere else, or Space" {
   tab = open_game()
-  spot = choose(tab, :mouse, "Start pushing")
+  spot = click_or_tap(tab, :mouse, "Start pushing")
   (delay, grip, place) =
     each((600ms, Grip.mouse, spot), (200ms, Grip.mouse, (1100.0, 400.0)), (200ms, Grip.key, spot))
   wait(delay)
@@ -65,7 +66,7 @@ test "a press counts straight after carrying on" {
   tab = start_pushing()
   wait(1s)
   tab.press("p")
-  choose_twice(tab, :mouse, "Carry on")
+  double_click(tab, :mouse, "Carry on")
   expect boat_on_plan(tab).2 == tapped
 }
 
@@ -98,7 +99,7 @@ test "it goes by when and where the press begins, at either pace and however lon
       if grip == :key {
         tab.press_in("Start pushing", "enter")
       } else {
-        _ = choose(tab, grip, "Start pushing")
+        _ = click_or_tap(tab, grip, "Start pushing")
       }
 
       pointer = if grip == :key { Grip.mouse } else { grip }
@@ -117,7 +118,7 @@ test "it goes by when and where the press begins, at either pace and however lon
 
 test "a press after carrying on counts, even within half a second of the start" {
   tab = open_game()
-  spot = choose(tab, :mouse, "Start pushing")
+  spot = click_or_tap(tab, :mouse, "Start pushing")
   tab.press("p")
   tab.click("Carry on")
   wait(200ms)
@@ -158,15 +159,15 @@ fn go_to(tab: BrowserTab, screen: Screen) {
     :report => {
       tab.click("Dry run")
       tab.click("Turn 1, Laundry")
-      _ = finish_dry_run(tab, [(3s, 2100ms)])
+      _ = finish_dry_run(tab, [turn_from_run_up])
     }
     :inspection | :sailing | :sunk => {
-      haul_out(tab, [(5500ms, 2100ms), (4900ms, 2100ms)])
+      haul_out(tab, leaky_haul)
       if screen != :inspection { tab.click("Launch her") }
       if screen == :sunk { expect becomes_true(40s, () => tab.is_visible("Sail again")) }
     }
     :home => {
-      haul_out(tab, [(5500ms, 2100ms), (5300ms, 2100ms)])
+      haul_out(tab, clean_haul)
       tab.click("Launch her")
       _ = sail_home(tab, Hull())
       expect becomes_true(2s, () => tab.is_visible("Worth every year"))

@@ -1,7 +1,9 @@
 // One Escape pauses a moving boat, whatever tip is showing.
-import test_tabs { BrowserTab, becomes_true, css, role, wait }
+import test_tabs { BrowserTab, css, role, wait }
+import ./first_house { after_pushing, first_turn, second_turn }
 import ./player {
-  figures, haul_out_of_first_house, open_game, picture, start_dry_run, start_pushing, take_turns,
+  figures, finish_haul, haul_out_of_first_house, hull_and_leaks, open_game, picture, start_dry_run,
+  start_pushing, take_turns,
 }
 
 with test_tabs
@@ -11,7 +13,7 @@ test "Escape pauses while the tip of a button that was clicked is showing" {
   tab = start_pushing()
   tab.click("Start again")
   tab.point_at(picture, 600.0, 300.0)
-  take_turns(tab, [(5500ms, 2100ms)])
+  take_turns(tab, [first_turn])
   wait(1s)
   expect tab.is_visible(role(:tooltip))
   tab.press("escape")
@@ -19,9 +21,8 @@ test "Escape pauses while the tip of a button that was clicked is showing" {
   wait(10s)
   expect figures(tab) == ["100%", "0"]
   tab.click("Carry on")
-  take_turns(tab, [(4300ms, 2100ms)])
-  expect becomes_true(30s, () => tab.is_visible("Launch her"))
-  expect figures(tab)[..2] == ["100%", "0"]
+  finish_haul(tab, after_pushing(1s, [second_turn]))
+  expect hull_and_leaks(tab) == ["100%", "0"]
 }
 
 type Motion = watching | practicing | hauling | sailing

@@ -1,7 +1,8 @@
 // A press that begins on the picture chooses nothing on a card or a pause that comes up under it.
 import test_tabs { BrowserTab, becomes_true, css, wait }
+import ./first_house { clean_haul, leaky_haul, turn_from_run_up }
 import ./player {
-  Grip, doing, figures, haul_out, let_go, middle_of, open_phone, take_hold, take_turns,
+  Grip, doing, haul_out, hull_and_leaks, let_go, middle_of, open_phone, take_hold, take_turns,
 }
 
 with test_tabs
@@ -28,9 +29,9 @@ test "a late touch leaves the inspection of a clean haul, and a fresh tap launch
   (width, height) = each((375, 667), (320, 568), (360, 640), (375, 553))
   tab.resize(width, height)
   tab.tap("Start pushing")
-  take_turns(tab, [(5500ms, 2100ms), (5300ms, 2100ms)])
+  take_turns(tab, clean_haul)
   touch_late(tab, "Out!")
-  expect tab.is_visible("Not a scratch") and figures(tab)[..2] == ["100%", "0"]
+  expect tab.is_visible("Not a scratch") and hull_and_leaks(tab) == ["100%", "0"]
   tab.tap("Launch her")
   expect doing(tab) == "Sailing"
 }
@@ -41,7 +42,7 @@ test "a late touch leaves a dry run's report" {
   tab.resize(375, 667)
   tab.tap("Dry run")
   tab.tap("Turn 1, Laundry")
-  take_turns(tab, [(3s, 2100ms)])
+  take_turns(tab, [turn_from_run_up])
   touch_late(tab, "Through!")
   expect tab.is_visible("Clean") and tab.is_visible("Ring 1: on time, on line")
 }
@@ -51,9 +52,9 @@ test "a late touch leaves the inspection of a leaky haul, and the verdict when s
   tab = open_phone()
   tab.resize(375, 667)
   tab.tap("Start pushing")
-  take_turns(tab, [(5500ms, 2100ms), (4900ms, 2100ms)])
+  take_turns(tab, leaky_haul)
   touch_late(tab, "Out!")
-  expect tab.is_visible("Launch her") and figures(tab)[..2] == ["90.2%", "4"]
+  expect tab.is_visible("Launch her") and hull_and_leaks(tab) == ["90.2%", "4"]
   tab.tap("Launch her")
   touch_late(tab, "Sunk")
   expect tab.is_visible("Gone to the bottom") and tab.count(css("dialog")) == 0
@@ -66,7 +67,6 @@ type Arrival = pause | briefing | report | inspection | verdict
 fn approach(tab: BrowserTab, arrival: Arrival) {
   tab.visit("/")
   tab.set_frame_rate(10)
-  leaky_turns = [(5500ms, 2100ms), (4900ms, 2100ms)]
   match arrival {
     :pause => {
       tab.click("Start pushing")
@@ -79,16 +79,16 @@ fn approach(tab: BrowserTab, arrival: Arrival) {
     :report => {
       tab.click("Dry run")
       tab.click("Turn 1, Laundry")
-      take_turns(tab, [(3s, 2100ms)])
+      take_turns(tab, [turn_from_run_up])
       wait_until_card_is_due(tab, "Through!")
     }
     :inspection => {
       tab.click("Start pushing")
-      take_turns(tab, leaky_turns)
+      take_turns(tab, leaky_haul)
       wait_until_card_is_due(tab, "Out!")
     }
     :verdict => {
-      haul_out(tab, leaky_turns)
+      haul_out(tab, leaky_haul)
       tab.click("Launch her")
       wait_until_card_is_due(tab, "Sunk")
     }

@@ -1,8 +1,9 @@
 // The page on small phones, either way up.
 import test_tabs { BoundingBox, BrowserTab, becomes_true, css, role, wait }
+import ./first_house { Turn, at_half_pace, clean_haul, first_turn, leaky_haul, right_angle }
 import ./player {
-  doing, figures, finish_dry_run, haul_out, let_go, middle_of, take_hold, modes, open_phone,
-  sail_home, take_turns,
+  choose_house, doing, figures, finish_dry_run, finish_haul, haul_out, hull_and_leaks, let_go,
+  middle_of, modes, offers, open_phone, sail_home, take_hold, take_turns,
 }
 import ./rules/basement { Basement }
 import ./rules/haul { Haul }
@@ -124,7 +125,7 @@ test "while the boat moves, no button, gauge, map or prompt covers another" {
 test "the inspection says how to steer and bail, and all of the verdict shows" {
   set_time_limit(300s)
   tab = open_phone()
-  haul_out(tab, [(5500ms, 2100ms), (4900ms, 2100ms)])
+  haul_out(tab, leaky_haul)
   expect misfits(tab) == []
   expect figures(tab) == ["90.2%", "4", "Veers right"]
   expect tab.has_text(css(".sheet > p"), "let go to bail.")
@@ -140,13 +141,13 @@ test "the inspection has room for all ten breaches" {
   tab = open_phone()
   haul_out(tab, [(5100ms, 2000ms), (5500ms, 3800ms)])
   expect misfits(tab) == []
-  expect tab.count(css("button", showing: "Dry run turn")) == 1
+  expect offers(tab, "Dry run turn").size == 1
   expect figures(tab)[1] == "10" and tab.texts(css("header p"))[0].split(',').list().size == 10
 }
 
 test "the verdict has room for the longest words and buttons of a boat that gets home" {
   set_time_limit(300s)
-  turns = [(5500ms, 2100ms), (5700ms, 2100ms)]
+  turns = [first_turn, (5700ms, right_angle)]
   tab = open_phone()
   haul_out(tab, turns)
   tab.click("Launch her")
@@ -193,7 +194,7 @@ test "a haul's pause has room for backing up, with or without the offer of a dry
   set_time_limit(120s)
   tab = open_phone()
   tab.click("Start pushing")
-  take_turns(tab, [(5500ms, 2100ms)])
+  take_turns(tab, [first_turn])
   wait(4s)
   tab.click("Pause")
   expect misfits(tab) == [] and tab.is_visible("Back up to turn 2")
@@ -210,16 +211,11 @@ test "the verdict has room for the word about half pace" {
   tab.click("Dry run")
   tab.click(role(:switch, "Half pace"))
   tab.click("Close")
-  haul_out(tab, [(11s, 4200ms), (10600ms, 4200ms)])
+  haul_out(tab, at_half_pace(clean_haul))
   tab.click("Launch her")
   _ = sail_home(tab, Hull())
   expect becomes_true(2s, () => tab.is_visible("Half pace earns two stars at most."))
   expect misfits(tab) == []
-}
-
-fn choose_house(tab: BrowserTab, house: Int) {
-  tab.click("Choose a house")
-  tab.click(css(".houses button:nth-child({house})"))
 }
 
 // What the prompt says while a finger is on it, at each size.
@@ -247,9 +243,8 @@ test "the briefing says that a save failed, and that hides nothing there or whil
   wait(600ms)
   expect doings_under_finger(tab) == List.filled(6, Text("Pivoting"))
   tab.press("r")
-  take_turns(tab, [(5500ms, 2100ms), (4900ms, 2100ms)])
-  expect becomes_true(30s, () => tab.is_visible("Launch her"))
-  expect misfits_as_it_is(tab) == [] and figures(tab)[..2] == ["90.2%", "4"]
+  finish_haul(tab, leaky_haul)
+  expect misfits_as_it_is(tab) == [] and hull_and_leaks(tab) == ["90.2%", "4"]
   tab.click("Launch her")
   expect misfits_as_it_is(tab) == []
   expect doings_under_finger(tab) == List.filled(6, Text("Steering"))
@@ -264,7 +259,7 @@ test "the verdict says that its score wasn't saved, just when it wasn't" {
   choose_house(tab, 1)
   expect not tab.is_visible(notice)
   tab.set_storage_full(is_full)
-  haul_out(tab, [(5500ms, 2100ms), (5300ms, 2100ms)])
+  haul_out(tab, clean_haul)
   tab.click("Launch her")
   _ = sail_home(tab, Hull())
   expect becomes_true(2s, () => tab.is_visible("Worth every year"))
@@ -273,7 +268,7 @@ test "the verdict says that its score wasn't saved, just when it wasn't" {
 }
 
 // What `haul_out` leaves of the boat, by the rules alone.
-fn hull_after(turns: [(Duration, Duration)]) -> Hull {
+fn hull_after(turns: [Turn]) -> Hull {
   plan = Basement(1).plan
   var haul = Haul(plan)
   for (push, hold) in turns {

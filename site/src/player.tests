@@ -2,6 +2,7 @@
 import test_tabs {
   BoundingBox, BrowserTab, TestColor, becomes_true, css, open_blank_tab, open_tab, wait,
 }
+import ./first_house { Turn, clean_haul }
 import ./rules/hull { Hull }
 import ./rules/samples { good_helm }
 import ./rules/voyage { Voyage }
@@ -28,6 +29,17 @@ pub fn start_pushing(address: Str = "/") -> BrowserTab {
   tab = open_game(address)
   tab.click("Start pushing")
   tab
+}
+
+// The first twelve houses each have a button, and any other's number is typed.
+pub fn choose_house(tab: BrowserTab, house: Int) {
+  tab.click("Choose a house")
+  if house <= 12 {
+    tab.click(css(".houses button:nth-child({house})"))
+  } else {
+    tab.type(css("input"), "{house}")
+    tab.press("enter")
+  }
 }
 
 pub fn hold_space(tab: BrowserTab, time: Duration) {
@@ -67,6 +79,12 @@ pub fn middle_of(box: BoundingBox) -> (F64, F64) {
 pub fn doing(tab: BrowserTab) -> Text { tab.texts(css(".prompt strong")).join("") }
 pub fn modes(tab: BrowserTab) -> List<Text> { tab.texts(css(".modes p")) }
 pub fn figures(tab: BrowserTab) -> List<Text> { tab.texts(css(".figures dd")) }
+pub fn hull_and_leaks(tab: BrowserTab) -> List<Text> { figures(tab)[..2] }
+
+// The labels of the buttons that have these words.
+pub fn offers(tab: BrowserTab, words: Str) -> List<Text> {
+  tab.texts(css("button", showing: words))
+}
 
 // The boat's x and y in centimeters and its angle in degrees, as the floor plan shows them.
 pub fn boat_on_plan(tab: BrowserTab) -> (Int, Int, Int) {
@@ -76,26 +94,28 @@ pub fn boat_on_plan(tab: BrowserTab) -> (Int, Int, Int) {
   (numbers[0], numbers[1], numbers[2])
 }
 
-// The first house has its rings 660 cm east of the start, and then 640 cm north of that.
-pub fn haul_out_of_first_house(second_turn_after: Duration = 5300ms) -> BrowserTab {
+pub fn haul_out_of_first_house(turns: [Turn] = clean_haul) -> BrowserTab {
   tab = open_game()
-  haul_out(tab, [(5500ms, 2100ms), (second_turn_after, 2100ms)])
+  haul_out(tab, turns)
   tab
 }
 
-// Each turn is a time to push and then a time to hold.
-pub fn take_turns(tab: BrowserTab, turns: [(Duration, Duration)]) {
+pub fn take_turns(tab: BrowserTab, turns: [Turn]) {
   for (push, hold) in turns {
     wait(push)
     hold_space(tab, hold)
   }
 }
 
-// The last turn is followed by pushing until out.
-pub fn haul_out(tab: BrowserTab, turns: [(Duration, Duration)]) {
-  tab.click("Start pushing")
+// Takes the turns that are left, and pushes on until the inspection.
+pub fn finish_haul(tab: BrowserTab, turns: [Turn]) {
   take_turns(tab, turns)
   expect becomes_true(30s, () => tab.is_visible("Launch her"))
+}
+
+pub fn haul_out(tab: BrowserTab, turns: [Turn]) {
+  tab.click("Start pushing")
+  finish_haul(tab, turns)
 }
 
 pub fn start_dry_run(turn: Str, address: Str = "/") -> BrowserTab {
@@ -106,7 +126,7 @@ pub fn start_dry_run(turn: Str, address: Str = "/") -> BrowserTab {
 }
 
 // Pushes on to the end of a dry run, and reads its report's heading, figures and rings.
-pub fn finish_dry_run(tab: BrowserTab, turns: [(Duration, Duration)]) -> List<Text> {
+pub fn finish_dry_run(tab: BrowserTab, turns: [Turn]) -> List<Text> {
   take_turns(tab, turns)
   expect becomes_true(30s, () => tab.is_visible("Again"))
   tab.texts(css(".sheet :is(h2, dd, li)"))

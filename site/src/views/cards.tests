@@ -1,4 +1,5 @@
 import test_tabs { becomes_true, css, wait }
+import ../first_house { leaky_haul }
 import ../player {
   boat_on_plan, doing, figures, haul_out_of_first_house, hold_space, sail_home, stuff_at,
 }
@@ -43,7 +44,7 @@ test "an early turn opens four compartments, which are the four leaks on the pon
   set_time_limit(300s)
 
   // The boat is 52 cm off the line, so it loses the 175 cells that are over 40 cm to starboard.
-  tab = haul_out_of_first_house(second_turn_after: 4900ms)
+  tab = haul_out_of_first_house(turns: leaky_haul)
   expect tab.is_visible(
     "Breached: starboard forward, starboard midships, starboard aft, starboard stern."
   )

@@ -1,16 +1,10 @@
 import random
 import test_tabs { BrowserTab, css, open_tab }
-import ../player { open_game }
+import ../player { choose_house, open_game }
 
 with test_tabs
 
 fn caption(tab: BrowserTab) -> List<Text> { tab.texts(css("figcaption > :not(.stars)")) }
-
-fn choose(tab: BrowserTab, house: House) {
-  tab.click("Choose a house")
-  tab.type(css("input"), "{house}")
-  tab.press("enter")
-}
 
 // The house that's shown, the address, and any sentence about a missing house.
 fn whereabouts(tab: BrowserTab) -> List<Text> {
@@ -23,7 +17,7 @@ test "a first visit names house 1 in the address" {
 
 test "a friend gets the house that was remembered, and a link doesn't change which that is" {
   tab = open_game()
-  choose(tab, 7)
+  choose_house(tab, 7)
   tab.visit("/")
   expect whereabouts(open_tab(tab.address(), browser: "friend"))
     == ["7 Shipwright Lane", "/?house=7"]
@@ -38,7 +32,7 @@ test "an address that asks for a missing house is put right, and the briefing sa
   tab = open_game(address)
   expect whereabouts(tab)
     == ["1 Shipwright Lane", "/?house=1", "There’s no such house, so here’s number 1."]
-  choose(tab, 7)
+  choose_house(tab, 7)
   tab.visit(address)
   expect whereabouts(tab)
     == ["7 Shipwright Lane", "/?house=7", "There’s no such house, so here’s number 7."]
@@ -54,8 +48,7 @@ test "a house's number is tidied without a word" {
 
 test "the house that was chosen is in the address, and is there at the next visit" {
   tab = open_game()
-  tab.click("Choose a house")
-  tab.click(css(".houses button:nth-child(7)"))
+  choose_house(tab, 7)
   expect caption(tab) == ["7 Shipwright Lane", "6 turns"] and tab.address() == "/?house=7"
   expect tab.count(css("dialog")) == 0
   tab.visit("/")
@@ -74,9 +67,10 @@ test "only a real house's number can be typed" {
   expect tab.is_disabled("Go there")
   tab.type(css("input"), "1000")
   expect tab.is_disabled("Go there")
-  tab.type(css("input"), "221")
+  house = each(7, 221)
+  tab.type(css("input"), "{house}")
   tab.press("enter")
-  expect caption(tab)[0] == "221 Shipwright Lane"
+  expect caption(tab)[0] == "{house} Shipwright Lane"
 }
 
 test "saved stars are shown, and a logbook that can't be read is passed over" {
@@ -109,7 +103,7 @@ type Move = choose_another | choose_same | choose_none | start | watch | reload
 
 fn make(tab: BrowserTab, move: Move, house: House) {
   match move {
-    :choose_another | :choose_same => choose(tab, house)
+    :choose_another | :choose_same => choose_house(tab, house)
     :choose_none => {
       tab.click("Choose a house")
       tab.click("Close")
@@ -160,7 +154,7 @@ test "putting the address right adds no step for Back" {
 test "going Back within the page doesn't leave the address on an earlier house" {
   tab = open_game("/?house=3")
   tab.visit("/?house=3#hall")
-  choose(tab, 7)
+  choose_house(tab, 7)
   tab.back()
   expect whereabouts(tab) == ["7 Shipwright Lane", "/?house=7"]
 }

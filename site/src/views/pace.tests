@@ -1,7 +1,8 @@
 import test_tabs { BrowserTab, becomes_true, css, role, wait }
+import ../first_house { after_pushing, at_half_pace, clean_haul, leaky_haul }
 import ../player {
-  boat_on_plan, doing, figures, finish_dry_run, haul_out, modes, open_game, sail_home,
-  start_dry_run, start_pushing, take_turns,
+  boat_on_plan, choose_house, doing, figures, finish_dry_run, finish_haul, haul_out, hull_and_leaks,
+  modes, offers, open_game, sail_home, start_dry_run, start_pushing,
 }
 import ../rules/hull { Hull }
 
@@ -38,8 +39,8 @@ test "half pace slows dry runs and hauls, but not watching or the pond, and a re
   expect tab.count(switch) == 0
   tab.click("Back to the workshop")
 
-  haul_out(tab, [(11s, 4200ms), (9800ms, 4200ms)])
-  expect figures(tab)[..2] == ["90.2%", "4"]
+  haul_out(tab, at_half_pace(leaky_haul))
+  expect hull_and_leaks(tab) == ["90.2%", "4"]
   tab.click("Launch her")
   tab.press("p")
   expect tab.texts(css("dialog :is(button, label)")) == ["Back to the workshop", "Carry on"]
@@ -63,9 +64,8 @@ test "a haul that moved at half pace earns two stars, and the next is judged afr
   wait(2s)
   expect modes(tab) == ["Half pace"] and boat_on_plan(tab) == (120, 0, 0)
   flip_in_a_pause(tab)
-  take_turns(tab, [(4500ms, 2100ms), (5300ms, 2100ms)])
-  expect becomes_true(30s, () => tab.is_visible("Launch her"))
-  expect figures(tab)[0] == "100%" and tab.count(css("button", showing: "Dry run")) == 0
+  finish_haul(tab, after_pushing(1s, clean_haul))
+  expect figures(tab)[0] == "100%" and offers(tab, "Dry run") == []
   tab.click("Launch her")
   wait(1s)
   tab.press("r")
@@ -78,8 +78,7 @@ test "a haul that moved at half pace earns two stars, and the next is judged afr
   tab.click("Try the basement again")
   wait(1s)
   flip_in_a_pause(tab, times: 2)
-  take_turns(tab, [(4500ms, 2100ms), (5300ms, 2100ms)])
-  expect becomes_true(30s, () => tab.is_visible("Launch her"))
+  finish_haul(tab, after_pushing(1s, clean_haul))
   tab.click("Launch her")
   _ = sail_home(tab, Hull())
   expect becomes_true(2s, () => tab.is_visible("Worth every year"))
@@ -98,8 +97,7 @@ test "the switch works in a dry run's pause and its report, and stays as set in 
   _ = finish_dry_run(tab, [])
   tab.press_in(switch, "space")
   tab.click("Back to the workshop")
-  tab.click("Choose a house")
-  tab.click(css(".houses button:nth-child(2)"))
+  choose_house(tab, 2)
   tab.click("Start pushing")
   wait(1s)
   expect modes(tab) == ["Half pace"] and boat_on_plan(tab) == (60, 0, 0)

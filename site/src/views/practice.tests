@@ -1,7 +1,8 @@
 import test_tabs { BrowserTab, becomes_true, css, wait }
+import ../first_house { after_pushing, leaky_haul, right_angle, second_turn, turn_from_run_up }
 import ../player {
-  boat_on_plan, doing, figures, finish_dry_run, hold_space, modes, open_game, start_dry_run,
-  start_pushing, take_turns,
+  boat_on_plan, doing, figures, finish_dry_run, finish_haul, hold_space, hull_and_leaks, modes,
+  offers, open_game, start_dry_run, start_pushing, take_turns,
 }
 
 with test_tabs
@@ -16,11 +17,11 @@ test "each turn can be practiced, and that earns nothing and moves no real boat"
   tab.click("Turn 1, Laundry")
   expect modes(tab) == ["Dry run: turn 1 of 2"] and boat_on_plan(tab) == (300, 0, 0)
   perfect: List<Text> = ["Clean", "100%", "0", "Ring 1: on time, on line"]
-  expect finish_dry_run(tab, [(3s, 2100ms)]) == perfect
+  expect finish_dry_run(tab, [turn_from_run_up]) == perfect
   expect choices(tab) == ["Again", "Next turn", "Back to the workshop"]
   tab.click("Next turn")
   expect modes(tab) == ["Dry run: turn 2 of 2"] and boat_on_plan(tab) == (660, -280, 270)
-  expect finish_dry_run(tab, [(3s, 2100ms)]) == perfect
+  expect finish_dry_run(tab, [turn_from_run_up]) == perfect
   expect choices(tab) == ["Again", "Back to the workshop"]
   tab.click("Back to the workshop")
   expect tab.attribute(css("figcaption .stars"), "aria-label") == "0 stars"
@@ -44,7 +45,7 @@ test "the report says what was wrong with each try" {
 test "starting again repeats the dry run" {
   set_time_limit(300s)
   tab = start_dry_run("Turn 2, Boiler room")
-  expect finish_dry_run(tab, [(2600ms, 2100ms)])
+  expect finish_dry_run(tab, [(2600ms, right_angle)])
     == ["Scraped", "93.5%", "2", "Ring 1: 48 cm early, on line"]
   tab.click("Again")
   wait(1s)
@@ -93,8 +94,7 @@ test "a press that's held through a pause is one press" {
 test "a press for the next ring, just as the run ends, doesn't skip the report" {
   set_time_limit(120s)
   tab = start_dry_run("Turn 1, Laundry")
-  wait(3s)
-  hold_space(tab, 2100ms)
+  take_turns(tab, [turn_from_run_up])
   expect becomes_true(10s, () => doing(tab) == "Through!")
   hold_space(tab, 2s)
   expect tab.is_visible("Clean") and tab.is_focused("Again")
@@ -113,25 +113,22 @@ test "the list can be closed, and only a dry run drops the word about a missing 
   expect tab.count(css(".missing-house")) == 0 and boat_on_plan(tab) == (0, 0, 0)
 }
 
-fn offers(tab: BrowserTab) -> List<Text> { tab.texts(css("button", showing: "Dry run turn")) }
-
 test "a haul that has lost something offers its worst turn in the inspection" {
   set_time_limit(300s)
   tab = start_pushing()
   wait(1s)
   tab.press("p")
-  expect tab.is_visible("Tea break") and offers(tab) == []
+  expect tab.is_visible("Tea break") and offers(tab, "Dry run turn") == []
   tab.click("Carry on")
-  take_turns(tab, [(4500ms, 2100ms), (4900ms, 2100ms)])
-  expect becomes_true(30s, () => tab.is_visible("Launch her"))
-  expect figures(tab)[..2] == ["90.2%", "4"] and offers(tab) == ["Dry run turn 2"]
+  finish_haul(tab, after_pushing(1s, leaky_haul))
+  expect hull_and_leaks(tab) == ["90.2%", "4"] and offers(tab, "Dry run turn") == ["Dry run turn 2"]
   tab.click("Dry run turn 2")
   expect modes(tab) == ["Dry run: turn 2 of 2"] and figures(tab) == ["100%", "0"]
 
   // The dry run's own losses are offered nothing, and the haul is gone.
   wait(3500ms)
   tab.press("p")
-  expect figures(tab)[0] != "100%" and offers(tab) == []
+  expect figures(tab)[0] != "100%" and offers(tab, "Dry run turn") == []
   tab.click("Back to the workshop")
   expect boat_on_plan(tab) == (0, 0, 0)
 }
@@ -139,12 +136,13 @@ test "a haul that has lost something offers its worst turn in the inspection" {
 test "the pause offers the turn that lost most, though it wasn't the latest" {
   set_time_limit(300s)
   tab = start_pushing()
-  take_turns(tab, [(5100ms, 2100ms), (5300ms, 2100ms)])
+  take_turns(tab, [(5100ms, right_angle), second_turn])
   wait(15s)
   tab.press("p")
-  expect figures(tab)[0] == "20.9%" and offers(tab) == ["Dry run turn 1"]
+  expect figures(tab)[0] == "20.9%" and offers(tab, "Dry run turn") == ["Dry run turn 1"]
   tab.click("Dry run turn 1")
-  expect finish_dry_run(tab, [(3s, 2100ms)]) == ["Clean", "100%", "0", "Ring 1: on time, on line"]
+  expect finish_dry_run(tab, [turn_from_run_up])
+    == ["Clean", "100%", "0", "Ring 1: on time, on line"]
 }
 
 test "Enter counts once however long it's held, in the list and on the report" {
