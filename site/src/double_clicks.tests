@@ -1,11 +1,10 @@
 // The second click on a button that sets the boat off doesn't pivot it.
-import test_tabs { BrowserTab, becomes_true, css, role, wait }
-import ./first_house { clean_haul, leaky_haul, turn_from_run_up }
+import test_tabs { BrowserTab, css, role, wait }
 import ./player {
-  Grip, boat_on_plan, doing, finish_dry_run, haul_out, hold_space, let_go, middle_of, open_game,
-  open_phone, sail_home, start_pushing, take_hold,
+  Grip, boat_on_plan, doing, hold_space, let_go, middle_of, open_game, open_phone, start_pushing,
+  take_hold,
 }
-import ./rules/hull { Hull }
+import ./screens { Screen, go_to }
 
 with test_tabs
 
@@ -127,58 +126,26 @@ test "a press after carrying on counts, even within half a second of the start" 
 }
 
 // Each screen has the buttons that leave a boat moving, and what a second press then makes of it.
-table Screen | outcomes: Str {
-  briefing   | "Start pushing: Pushing; Watch it done: Button up"
-  turns      | "Turn 1, Laundry: Pushing; Turn 2, Boiler room: Pushing"
-  watching   | "My turn: Pushing; Mute: Button up"
-  hauling    | "Start again: Pushing; Mute: Pushing"
-  pause      | "Dry run turn 1: Pushing; Back up to turn 1: Pushing; Carry on: Pivoting"
-  report     | "Again: Pushing; Next turn: Pushing"
-  inspection | "Launch her: Steering; Try the basement again: Pushing; Dry run turn 2: Pushing"
-  sailing    | "Start again: Bailing; Mute: Bailing"
-  sunk       | "Try the basement again: Pushing; Sail again: Steering"
-  home       | "Try the basement again: Pushing"
-}
-
-fn go_to(tab: BrowserTab, screen: Screen) {
-  tab.visit("/?house=1")
-  tab.set_frame_rate(10)
-  match screen {
-    :briefing => {}
-    :turns => tab.click("Dry run")
-    :watching => tab.click("Watch it done")
-    :hauling => {
-      tab.click("Start pushing")
-      wait(1s)
-    }
-    :pause => {
-      tab.click("Start pushing")
-      wait(7s)
-      tab.press("p")
-    }
-    :report => {
-      tab.click("Dry run")
-      tab.click("Turn 1, Laundry")
-      _ = finish_dry_run(tab, [turn_from_run_up])
-    }
-    :inspection | :sailing | :sunk => {
-      haul_out(tab, leaky_haul)
-      if screen != :inspection { tab.click("Launch her") }
-      if screen == :sunk { expect becomes_true(40s, () => tab.is_visible("Sail again")) }
-    }
-    :home => {
-      haul_out(tab, clean_haul)
-      tab.click("Launch her")
-      _ = sail_home(tab, Hull())
-      expect becomes_true(2s, () => tab.is_visible("Worth every year"))
-    }
-  }
-}
+const second_presses: List<(Screen, Text)> = [
+  (:briefing, "Start pushing: Pushing; Watch it done: Button up"),
+  (:turn_list, "Turn 1, Laundry: Pushing; Turn 2, Boiler room: Pushing"),
+  (:watching, "My turn: Pushing; Mute: Button up"),
+  (:hauling, "Start again: Pushing; Mute: Pushing"),
+  (:pause, "Dry run turn 1: Pushing; Back up to turn 1: Pushing; Carry on: Pivoting"),
+  (:report, "Again: Pushing; Next turn: Pushing"),
+  (
+    :leaky_inspection,
+    "Launch her: Steering; Try the basement again: Pushing; Dry run turn 2: Pushing",
+  ),
+  (:bailing, "Start again: Bailing; Mute: Bailing"),
+  (:sunk_verdict, "Try the basement again: Pushing; Sail again: Steering"),
+  (:home_verdict, "Try the basement again: Pushing"),
+]
 
 // This finds the buttons in the page, so one that's added later has to be given its outcome.
 test "a second press is ignored after just the buttons that start a haul or a dry run, or back up" {
   set_time_limit(600s)
-  screen = Screen.all[each(0..Screen.all.size)]
+  (screen, expected) = second_presses[each(0..second_presses.size)]
   tab = open_phone()
   tab.resize(375, 667)
   go_to(tab, screen)
@@ -188,6 +155,9 @@ test "a second press is ignored after just the buttons that start a haul or a dr
   var outcomes = List<Text>()
   for index, text in labels {
     if index > 0 { go_to(tab, screen) }
+
+    // This outlasts the half second that "Start pushing" began.
+    if screen == :hauling { wait(1s) }
     label = if text.is_empty() {
       tab.name_of(css(".tools > :nth-child({index + 1})"))
     } else {
@@ -207,5 +177,5 @@ test "a second press is ignored after just the buttons that start a haul or a dr
     tab.pointer_up()
   }
 
-  expect outcomes.join("; ") == screen.outcomes
+  expect outcomes.join("; ") == expected
 }

@@ -1,10 +1,8 @@
 // One Escape pauses a moving boat, whatever tip is showing.
-import test_tabs { BrowserTab, css, role, wait }
+import test_tabs { css, role, wait }
 import ./first_house { after_pushing, first_turn, second_turn }
-import ./player {
-  figures, finish_haul, haul_out_of_first_house, hull_and_leaks, open_game, picture, start_dry_run,
-  start_pushing, take_turns,
-}
+import ./player { figures, finish_haul, hull_and_leaks, picture, start_pushing, take_turns }
+import ./screens { Screen, open_at }
 
 with test_tabs
 
@@ -25,38 +23,19 @@ test "Escape pauses while the tip of a button that was clicked is showing" {
   expect hull_and_leaks(tab) == ["100%", "0"]
 }
 
-type Motion = watching | practicing | hauling | sailing
-
-fn set_moving(motion: Motion) -> BrowserTab {
-  match motion {
-    :watching => {
-      tab = open_game()
-      tab.click("Watch it done")
-      tab
-    }
-    :practicing => start_dry_run("Turn 1, Laundry")
-    :hauling => start_pushing()
-    :sailing => {
-      tab = haul_out_of_first_house()
-      tab.click("Launch her")
-      tab
-    }
-  }
-}
-
 type Attention = mouse | focus
 
 // This finds the buttons in the page, so it covers any that are added later.
 test "one Escape pauses and one carries on, whichever button has the mouse or the focus" {
   set_time_limit(300s)
-  motion = each(Motion.watching, Motion.practicing, Motion.hauling, Motion.sailing)
-  tab = set_moving(motion)
+  screen = each(Screen.watching, Screen.dry_run, Screen.hauling, Screen.sailing)
+  tab = open_at(screen)
   var ignored = List<(Text, Attention)>()
   for index in 1..=tab.count(css(".tools button")) {
     tool = css(".tools button:nth-child({index})")
     for attention in Attention.all {
       // A dry run would otherwise be over before the last button.
-      if motion == :practicing { tab.press("r") }
+      if screen == :dry_run { tab.press("r") }
       match attention {
         :mouse => tab.hover(tool)
         :focus => {

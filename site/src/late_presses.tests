@@ -1,17 +1,12 @@
 // A press that begins on the picture chooses nothing on a card or a pause that comes up under it.
-import test_tabs { BrowserTab, becomes_true, css, wait }
+import test_tabs { BrowserTab, css, wait }
 import ./first_house { clean_haul, leaky_haul, turn_from_run_up }
 import ./player {
-  Grip, doing, haul_out, hull_and_leaks, let_go, middle_of, open_phone, take_hold, take_turns,
+  Grip, doing, hull_and_leaks, let_go, middle_of, open_phone, take_hold, take_turns,
 }
+import ./screens { Screen, approach, arrive, go_to, wait_until_card_is_due }
 
 with test_tabs
-
-// A card comes up 1.33 s after the prompt's last words.
-fn wait_until_card_is_due(tab: BrowserTab, words: Str) {
-  expect becomes_true(40s, () => doing(tab) == words)
-  wait(1150ms)
-}
 
 // The card comes up while the finger is on the middle of the prompt.
 fn touch_late(tab: BrowserTab, words: Str) {
@@ -60,68 +55,30 @@ test "a late touch leaves the inspection of a leaky haul, and the verdict when s
   expect tab.is_visible("Gone to the bottom") and tab.count(css("dialog")) == 0
 }
 
-// All that can come up while the boat is moving.
-type Arrival = pause | briefing | report | inspection | verdict
-
-// Plays from a fresh page until the last moment before it.
-fn approach(tab: BrowserTab, arrival: Arrival) {
-  tab.visit("/")
-  tab.set_frame_rate(10)
-  match arrival {
-    :pause => {
-      tab.click("Start pushing")
-      wait(7s)
-    }
-    :briefing => {
-      tab.click("Watch it done")
-      wait_until_card_is_due(tab, "It does fit!")
-    }
-    :report => {
-      tab.click("Dry run")
-      tab.click("Turn 1, Laundry")
-      take_turns(tab, [turn_from_run_up])
-      wait_until_card_is_due(tab, "Through!")
-    }
-    :inspection => {
-      tab.click("Start pushing")
-      take_turns(tab, leaky_haul)
-      wait_until_card_is_due(tab, "Out!")
-    }
-    :verdict => {
-      haul_out(tab, leaky_haul)
-      tab.click("Launch her")
-      wait_until_card_is_due(tab, "Sunk")
-    }
-  }
-}
-
-fn bring_up(tab: BrowserTab, arrival: Arrival) {
-  if arrival == :pause { tab.press("p") }
-  wait(300ms)
-  expect tab.is_visible(css(".sheet, dialog"))
-}
-
 // This finds the controls in the page, so it covers any that are added later.
 test "letting go changes nothing, whatever has come up under the press" {
   set_time_limit(600s)
   tab = open_phone()
   tab.resize(375, 667)
-  arrival =
-    each(Arrival.pause, Arrival.briefing, Arrival.report, Arrival.inspection, Arrival.verdict)
-  approach(tab, arrival)
-  bring_up(tab, arrival)
+
+  // These are all that can come up while the boat is moving.
+  screen = each(
+    Screen.pause, Screen.briefing_after_watching, Screen.report, Screen.leaky_inspection,
+    Screen.sunk_verdict,
+  )
+  go_to(tab, screen)
   controls = tab.bounding_boxes(css(":is(.sheet, dialog) :is(button, label)"))
   var spots = controls.map(box => middle_of(box))
 
   // A click outside the pause would close it.
-  if arrival == :pause { spots.push((20.0, 20.0)) }
+  if screen == :pause { spots.push((20.0, 20.0)) }
 
   var chosen = List<(Grip, (F64, F64))>()
   for grip in [Grip.mouse, Grip.finger] {
     for spot in spots {
-      approach(tab, arrival)
+      approach(tab, screen)
       take_hold(tab, grip, at: spot)
-      bring_up(tab, arrival)
+      arrive(tab, screen)
       before = tab.screen()
       let_go(tab, grip)
       wait(100ms)

@@ -2,7 +2,7 @@
 import test_tabs {
   BoundingBox, BrowserTab, TestColor, becomes_true, css, open_blank_tab, open_tab, wait,
 }
-import ./first_house { Turn, clean_haul }
+import ./first_house { Turn }
 import ./rules/hull { Hull }
 import ./rules/samples { good_helm }
 import ./rules/voyage { Voyage }
@@ -92,12 +92,6 @@ pub fn boat_on_plan(tab: BrowserTab) -> (Int, Int, Int) {
   numbers =
     transform.replace("(", " ").replace(")", " ").words().list().filter_map(word => word.to_int())
   (numbers[0], numbers[1], numbers[2])
-}
-
-pub fn haul_out_of_first_house(turns: [Turn] = clean_haul) -> BrowserTab {
-  tab = open_game()
-  haul_out(tab, turns)
-  tab
 }
 
 pub fn take_turns(tab: BrowserTab, turns: [Turn]) {

@@ -1,15 +1,13 @@
 import test_tabs { becomes_true, css, wait }
-import ../first_house { leaky_haul }
-import ../player {
-  boat_on_plan, doing, figures, haul_out_of_first_house, hold_space, sail_home, stuff_at,
-}
+import ../player { boat_on_plan, doing, figures, hold_space, sail_home, stuff_at }
+import ../screens { open_at }
 import ../rules/hull { Hull }
 
 with test_tabs
 
 test "two well-timed turns get the boat out unscratched, and sailing it home earns three stars" {
   set_time_limit(300s)
-  tab = haul_out_of_first_house()
+  tab = open_at(:clean_inspection)
   expect tab.is_visible("Not a scratch") and figures(tab) == ["100%", "0", "True"]
   tab.click("Launch her")
   expect doing(tab) == "Sailing" and figures(tab) == ["100%", "0", "0%"]
@@ -33,7 +31,7 @@ test "two well-timed turns get the boat out unscratched, and sailing it home ear
 
 test "a reload keeps the scores, but not a boat that's been hauled out" {
   set_time_limit(300s)
-  tab = haul_out_of_first_house()
+  tab = open_at(:clean_inspection)
   tab.store(:local, "logbook", `{"best":[[1,{"stars":2,"thousandths_left":987}]]}`)
   tab.reload()
   expect tab.is_visible("Start pushing") and boat_on_plan(tab) == (0, 0, 0)
@@ -44,7 +42,7 @@ test "an early turn opens four compartments, which are the four leaks on the pon
   set_time_limit(300s)
 
   // The boat is 52 cm off the line, so it loses the 175 cells that are over 40 cm to starboard.
-  tab = haul_out_of_first_house(turns: leaky_haul)
+  tab = open_at(:leaky_inspection)
   expect tab.is_visible(
     "Breached: starboard forward, starboard midships, starboard aft, starboard stern."
   )
