@@ -14,27 +14,22 @@ with test_tabs
 const sizes = [(320, 568), (360, 640), (375, 553), (375, 667), (568, 320), (667, 375)]
 const notice = "Your changes couldn't be saved on this device."
 
-// What's wrong with the screen that's showing, both as it is and once a save has failed.
-fn misfits(tab: BrowserTab) -> List<Text> {
-  var faults = misfits_as_it_is(tab)
-
-  // Muting is saved, and it's the one save that can be made on any screen but a dialog.
-  if tab.is_visible(css("dialog")) { return faults }
+// Expects the screen to fit both before and after a save fails. That's the save of muting, which
+// can be made on any screen but a dialog. It then makes room in the storage again, and unmutes.
+fn fail_a_save_and_expect_fit(tab: BrowserTab) {
+  expect misfits(tab) == []
   tab.set_storage_full(true)
   tab.press("m")
-  faults.extend(misfits_as_it_is(tab).map(fault => "after a failed save, {fault}"))
+  expect misfits(tab) == []
   must_tell = tab.is_visible(role(:region, "Before you start"))
     or tab.is_visible(role(:region, "The verdict"))
-  if must_tell and not tab.is_visible(notice) {
-    faults.push("the player isn't told of a failed save")
-  }
-
+  expect tab.is_visible(notice) or not must_tell
   tab.set_storage_full(false)
   tab.press("m")
-  faults
 }
 
-fn misfits_as_it_is(tab: BrowserTab) -> List<Text> {
+// What's wrong with the screen that's showing, at each size in turn.
+fn misfits(tab: BrowserTab) -> List<Text> {
   sizes.flat_map(((width, height)) => {
     tab.resize(width, height)
     screen = BoundingBox { x: 0.0, y: 0.0, width: F64(width), height: F64(height) }
@@ -98,14 +93,14 @@ fn holds(outer: BoundingBox, inner: BoundingBox) -> Bool {
 test "the briefing shows all of its advice, its house and its buttons" {
   set_time_limit(120s)
   tab = open_phone()
-  expect misfits(tab) == []
+  fail_a_save_and_expect_fit(tab)
   tab.visit("/?house=boat")
-  expect misfits(tab) == []
+  fail_a_save_and_expect_fit(tab)
 
   // This has the longest name, and the longest sentence.
   tab.store(:local, "logbook", `{"latest_house":999}`)
   tab.visit("/?house=boat")
-  expect misfits(tab) == []
+  fail_a_save_and_expect_fit(tab)
   expect tab.is_visible("There’s no such house, so here’s number 999.")
   expect tab.is_visible("999 Shipwright Lane") and tab.texts(css(".how-to li")).size == 3
 }
@@ -114,25 +109,25 @@ test "while the boat moves, no button, gauge, map or prompt covers another" {
   set_time_limit(120s)
   tab = open_phone()
   tab.click("Watch it done")
-  expect misfits(tab) == []
+  fail_a_save_and_expect_fit(tab)
   tab.click("My turn")
-  expect misfits(tab) == []
+  fail_a_save_and_expect_fit(tab)
   tab.key_down("space")
   wait(200ms)
-  expect misfits(tab) == []
+  fail_a_save_and_expect_fit(tab)
 }
 
 test "the inspection says how to steer and bail, and all of the verdict shows" {
   set_time_limit(300s)
   tab = open_phone()
   haul_out(tab, leaky_haul)
-  expect misfits(tab) == []
+  fail_a_save_and_expect_fit(tab)
   expect figures(tab) == ["90.2%", "4", "Veers right"]
   expect tab.has_text(css(".sheet > p"), "let go to bail.")
   tab.click("Launch her")
-  expect misfits(tab) == []
+  fail_a_save_and_expect_fit(tab)
   expect becomes_true(40s, () => tab.is_visible("Gone to the bottom"))
-  expect misfits(tab) == []
+  fail_a_save_and_expect_fit(tab)
   expect figures(tab) == ["90.2%", "4", "37.0 s"]
 }
 
@@ -140,7 +135,7 @@ test "the inspection has room for all ten breaches" {
   set_time_limit(300s)
   tab = open_phone()
   haul_out(tab, [(5100ms, 2000ms), (5500ms, 3800ms)])
-  expect misfits(tab) == []
+  fail_a_save_and_expect_fit(tab)
   expect offers(tab, "Dry run turn").size == 1
   expect figures(tab)[1] == "10" and tab.texts(css("header p"))[0].split(',').list().size == 10
 }
@@ -153,7 +148,7 @@ test "the verdict has room for the longest words and buttons of a boat that gets
   tab.click("Launch her")
   _ = sail_home(tab, hull_after(turns))
   expect becomes_true(2s, () => tab.is_visible("On to number 2"))
-  expect misfits(tab) == []
+  fail_a_save_and_expect_fit(tab)
   expect tab.has_text(css("header p"), "% full of pond, but she came in.")
 }
 
@@ -165,20 +160,21 @@ test "eight turns, a dry run at half pace, its pause and a report of three rings
   expect misfits(tab) == [] and tab.count(css(".turns button")) == 8
   tab.click(role(:switch, "Half pace"))
   tab.click("Turn 3, Coal hole")
-  expect misfits(tab) == [] and modes(tab) == ["Dry run: turn 3 of 8", "Half pace"]
+  fail_a_save_and_expect_fit(tab)
+  expect modes(tab) == ["Dry run: turn 3 of 8", "Half pace"]
   tab.click("Pause")
   expect misfits(tab) == []
   tab.click(role(:switch, "Half pace"))
   tab.click("Carry on")
   tab.press("r")
   expect finish_dry_run(tab, [(3s, 800ms), (1400ms, 700ms), (1400ms, 800ms)]).size == 6
-  expect misfits(tab) == []
+  fail_a_save_and_expect_fit(tab)
 
   // These lines have the longest words, and two figures in each number.
   tab.click("Again")
   expect finish_dry_run(tab, [(2800ms, 1100ms), (1300ms, 1100ms), (1300ms, 1100ms)])[3]
     == "Ring 1: 24 cm early, 15° too far"
-  expect misfits(tab) == []
+  fail_a_save_and_expect_fit(tab)
 }
 
 test "a haul's pause has room for the switch and the offer of a dry run" {
@@ -215,7 +211,7 @@ test "the verdict has room for the word about half pace" {
   tab.click("Launch her")
   _ = sail_home(tab, Hull())
   expect becomes_true(2s, () => tab.is_visible("Half pace earns two stars at most."))
-  expect misfits(tab) == []
+  fail_a_save_and_expect_fit(tab)
 }
 
 // What the prompt says while a finger is on it, at each size.
@@ -237,16 +233,16 @@ test "the briefing says that a save failed, and that hides nothing there or whil
   tab.set_storage_full(true)
   choose_house(tab, 2)
   choose_house(tab, 1)
-  expect tab.is_visible(notice) and misfits_as_it_is(tab) == []
+  expect tab.is_visible(notice) and misfits(tab) == []
   tab.click("Start pushing")
-  expect misfits_as_it_is(tab) == []
+  expect misfits(tab) == []
   wait(600ms)
   expect doings_under_finger(tab) == List.filled(6, Text("Pivoting"))
   tab.press("r")
   finish_haul(tab, leaky_haul)
-  expect misfits_as_it_is(tab) == [] and hull_and_leaks(tab) == ["90.2%", "4"]
+  expect misfits(tab) == [] and hull_and_leaks(tab) == ["90.2%", "4"]
   tab.click("Launch her")
-  expect misfits_as_it_is(tab) == []
+  expect misfits(tab) == []
   expect doings_under_finger(tab) == List.filled(6, Text("Steering"))
 }
 
@@ -264,7 +260,7 @@ test "the verdict says that its score wasn't saved, just when it wasn't" {
   _ = sail_home(tab, Hull())
   expect becomes_true(2s, () => tab.is_visible("Worth every year"))
   expect tab.is_visible(notice) == is_full and tab.count(css(".awards .earned")) == 3
-  expect misfits_as_it_is(tab) == []
+  expect misfits(tab) == []
 }
 
 // What `haul_out` leaves of the boat, by the rules alone.
