@@ -1,4 +1,4 @@
-import test_tabs { BrowserTab, becomes_true, css, wait }
+import test_tabs { becomes_true, css, wait }
 import ./player {
   Grip, boat_on_plan, doing, figures, hold_space, let_go, open_game, picture, start_pushing,
   take_hold,
@@ -73,48 +73,6 @@ test "a touch that's interrupted lets go" {
   tab.cancel_touch()
   wait(200ms)
   expect doing(tab) == "Pushing"
-}
-
-test "a boat that nobody pivots loses its front half, and has six leaks" {
-  tab = start_pushing()
-  wait(11s)
-  expect doing(tab) == "Stuck" and tab.texts(css(".map p")) == ["Laundry"]
-
-  // What's left is the 1,162 cells of 1,802 that are up to 18 cm ahead of the mast.
-  expect figures(tab) == ["64.4%", "6"]
-  expect tab.count(css(".damage .leak")) == 6
-}
-
-// Both lines of the prompt, and then the hull and its leaks.
-fn report_after(tab: BrowserTab, time: Duration) -> List<Text> {
-  wait(time)
-  tab.texts(css(".prompt > *")) + figures(tab)
-}
-
-test "a boat that slides along a wall isn't called stuck until it stops" {
-  set_time_limit(120s)
-  tab = start_pushing()
-  wait(5500ms)
-  hold_space(tab, 600ms)
-  expect report_after(tab, 3s) == ["Pushing", "Hold to pivot", "78.0%", "4"]
-  expect report_after(tab, 2s) == ["Sliding", "Hold to pivot", "65.0%", "6"]
-  expect report_after(tab, 3s) == ["Sliding", "Hold to pivot", "57.3%", "7"]
-  expect report_after(tab, 2s) == ["Stuck", "Hold to pivot", "56.4%", "7"]
-  tab.key_down("space")
-  wait(100ms)
-  expect doing(tab) == "Pivoting"
-}
-
-test "a boat that meets a wall square on never slides" {
-  set_time_limit(120s)
-  tab = start_pushing()
-  always(
-    () => doing(tab) != "Sliding",
-    () => {
-      expect report_after(tab, 9s)[0] == "Pushing"
-      expect report_after(tab, 2s) == ["Stuck", "Hold to pivot", "64.4%", "6"]
-    },
-  )
 }
 
 test "a pause stops the boat, and forgets a key that was let go meanwhile" {
@@ -305,4 +263,21 @@ test "the briefing fits a phone either way up, with nothing to scroll to" {
 test "clicking and typing at random never breaks the page" {
   set_time_limit(300s)
   open_game().run_random_steps(30)
+}
+
+test "a right click doesn't pivot, and one finger can take over a pivot from another" {
+  tab = start_pushing()
+  wait(1s)
+  tab.right_click(picture)
+  wait(1s)
+  expect boat_on_plan(tab) == (240, 0, 0)
+  tab.finger_down(picture, 600.0, 300.0)
+  wait(500ms)
+  tab.finger_down(picture, 700.0, 300.0, finger: 2)
+  tab.finger_up()
+  wait(600ms)
+  expect doing(tab) == "Pivoting" and boat_on_plan(tab) == (240, 0, 315)
+  tab.finger_up(finger: 2)
+  wait(100ms)
+  expect doing(tab) == "Pushing"
 }

@@ -125,6 +125,23 @@ test "a press after carrying on counts, even within half a second of the start" 
   expect boat_on_plan(tab).2 == tapped
 }
 
+test "a press counts straight after R or B, even where the start's button was" {
+  set_time_limit(120s)
+  tab = open_game()
+  spot = click_or_tap(tab, :mouse, "Start pushing")
+  wait(1s)
+  tab.press("r")
+  wait(200ms)
+  press_briefly(tab, :mouse, spot)
+  expect boat_on_plan(tab) == (24, 0, tapped)
+  tab.press("r")
+  wait(5s)
+  tab.press("b")
+  wait(200ms)
+  press_briefly(tab, :mouse, spot)
+  expect boat_on_plan(tab) == (324, 0, tapped)
+}
+
 // Each screen has the buttons that leave a boat moving, and what a second press then makes of it.
 const second_presses: List<(Screen, Text)> = [
   (:briefing, "Start pushing: Pushing; Watch it done: Button up"),

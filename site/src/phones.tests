@@ -3,7 +3,7 @@ import test_tabs { BoundingBox, BrowserTab, becomes_true, css, role, wait }
 import ./first_house { Turn, at_half_pace, clean_haul, first_turn, leaky_haul, right_angle }
 import ./player {
   choose_house, doing, figures, finish_dry_run, finish_haul, haul_out, hull_and_leaks, let_go,
-  middle_of, modes, offers, open_phone, sail_home, take_hold, take_turns,
+  middle_of, modes, offers, open_phone, sail_home, take_hold, take_turns, tells_of_failed_save,
 }
 import ./rules/basement { Basement }
 import ./rules/haul { Haul }
@@ -12,7 +12,6 @@ import ./rules/hull { Hull }
 with test_tabs
 
 const sizes = [(320, 568), (360, 640), (375, 553), (375, 667), (568, 320), (667, 375)]
-const notice = "Your changes couldn't be saved on this device."
 
 // Expects the screen to fit both before and after a save fails. That's the save of muting, which
 // can be made on any screen but a dialog. It then makes room in the storage again, and unmutes.
@@ -23,7 +22,7 @@ fn fail_a_save_and_expect_fit(tab: BrowserTab) {
   expect misfits(tab) == []
   must_tell = tab.is_visible(role(:region, "Before you start"))
     or tab.is_visible(role(:region, "The verdict"))
-  expect tab.is_visible(notice) or not must_tell
+  expect tells_of_failed_save(tab) or not must_tell
   tab.set_storage_full(false)
   tab.press("m")
 }
@@ -233,7 +232,7 @@ test "the briefing says that a save failed, and that hides nothing there or whil
   tab.set_storage_full(true)
   choose_house(tab, 2)
   choose_house(tab, 1)
-  expect tab.is_visible(notice) and misfits(tab) == []
+  expect tells_of_failed_save(tab) and misfits(tab) == []
   tab.click("Start pushing")
   expect misfits(tab) == []
   wait(600ms)
@@ -253,13 +252,13 @@ test "the verdict says that its score wasn't saved, just when it wasn't" {
   tab.resize(375, 667)
   choose_house(tab, 2)
   choose_house(tab, 1)
-  expect not tab.is_visible(notice)
+  expect not tells_of_failed_save(tab)
   tab.set_storage_full(is_full)
   haul_out(tab, clean_haul)
   tab.click("Launch her")
   _ = sail_home(tab, Hull())
   expect becomes_true(2s, () => tab.is_visible("Worth every year"))
-  expect tab.is_visible(notice) == is_full and tab.count(css(".awards .earned")) == 3
+  expect tells_of_failed_save(tab) == is_full and tab.count(css(".awards .earned")) == 3
   expect misfits(tab) == []
 }
 

@@ -77,6 +77,7 @@ pub fn middle_of(box: BoundingBox) -> (F64, F64) {
 }
 
 pub fn doing(tab: BrowserTab) -> Text { tab.texts(css(".prompt strong")).join("") }
+pub fn prompt(tab: BrowserTab) -> Text { tab.texts(css(".prompt > *")).join(" / ") }
 pub fn modes(tab: BrowserTab) -> List<Text> { tab.texts(css(".modes p")) }
 pub fn figures(tab: BrowserTab) -> List<Text> { tab.texts(css(".figures dd")) }
 pub fn hull_and_leaks(tab: BrowserTab) -> List<Text> { figures(tab)[..2] }
@@ -84,6 +85,13 @@ pub fn hull_and_leaks(tab: BrowserTab) -> List<Text> { figures(tab)[..2] }
 // The labels of the buttons that have these words.
 pub fn offers(tab: BrowserTab, words: Str) -> List<Text> {
   tab.texts(css("button", showing: words))
+}
+
+// The buttons at the foot of a card.
+pub fn choices(tab: BrowserTab) -> List<Text> { tab.texts(css(".sheet > footer > button")) }
+
+pub fn tells_of_failed_save(tab: BrowserTab) -> Bool {
+  tab.is_visible("Your changes couldn't be saved on this device.")
 }
 
 // The boat's x and y in centimeters and its angle in degrees, as the floor plan shows them.

@@ -1,5 +1,8 @@
 import test_tabs { becomes_true, css, wait }
-import ../player { boat_on_plan, doing, figures, hold_space, sail_home, stuff_at }
+import ../player {
+  boat_on_plan, choices, doing, figures, haul_out, hold_space, hull_and_leaks, open_game, sail_home,
+  stuff_at,
+}
 import ../screens { open_at }
 import ../rules/hull { Hull }
 
@@ -73,4 +76,52 @@ test "an early turn opens four compartments, which are the four leaks on the pon
   expect not tab.is_visible("On to number 2")
   tab.click("Try the basement again")
   expect doing(tab) == "Pushing" and figures(tab) == ["100%", "0"]
+}
+
+test "R, P and Escape leave a card as it is, and a boat that has sunk can sail again" {
+  set_time_limit(300s)
+  tab = open_at(:leaky_inspection)
+  for key in ["r", "p", "escape"] {
+    tab.press(key)
+    expect tab.is_visible("Launch her") and hull_and_leaks(tab) == ["90.2%", "4"]
+    expect not tab.is_visible("Tea break")
+  }
+
+  tab.click("Launch her")
+  expect becomes_true(40s, () => tab.is_visible("Gone to the bottom"))
+  before = tab.screen()
+  tab.press("r")
+  expect tab.screen() == before
+  tab.click("Sail again")
+  expect doing(tab) == "Bailing" and figures(tab) == ["90.2%", "4", "0%"]
+  tab.click("Pause")
+  tab.click("Back to the workshop")
+  tab.click("Choose a house")
+  expect tab.texts(css(".houses small"))[0] == "90.2%"
+  expect tab.attribute(css(".houses button:first-child .stars"), "aria-label") == "0 stars"
+}
+
+test "the last house can earn three stars, and its verdict offers no next house" {
+  set_time_limit(600s)
+  tab = open_game("/?house=999")
+  haul_out(tab, [
+    (5300ms, 800ms),
+    (1400ms, 700ms),
+    (1400ms, 800ms),
+    (5300ms, 2100ms),
+    (5500ms, 2100ms),
+    (5300ms, 1100ms),
+    (1400ms, 1100ms),
+    (5000ms, 1100ms),
+    (1400ms, 1100ms),
+    (5000ms, 2100ms),
+    (5800ms, 2100ms),
+    (5000ms, 2100ms),
+  ])
+  expect figures(tab)[0] == "100%"
+  tab.click("Launch her")
+  _ = sail_home(tab, Hull())
+  expect becomes_true(2s, () => tab.is_visible("Worth every year"))
+  expect tab.count(css(".awards .earned")) == 3
+  expect choices(tab) == ["Try the basement again", "Sail again", "Choose a house"]
 }

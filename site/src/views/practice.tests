@@ -1,13 +1,11 @@
-import test_tabs { BrowserTab, becomes_true, css, wait }
+import test_tabs { becomes_true, css, wait }
 import ../first_house { after_pushing, leaky_haul, right_angle, second_turn, turn_from_run_up }
 import ../player {
-  boat_on_plan, doing, figures, finish_dry_run, finish_haul, hold_space, hull_and_leaks, modes,
-  offers, open_game, start_dry_run, start_pushing, take_turns,
+  boat_on_plan, choices, doing, figures, finish_dry_run, finish_haul, hold_space, hull_and_leaks,
+  modes, offers, open_game, start_dry_run, start_pushing, take_turns,
 }
 
 with test_tabs
-
-fn choices(tab: BrowserTab) -> List<Text> { tab.texts(css(".sheet > footer > button")) }
 
 test "each turn can be practiced, and that earns nothing and moves no real boat" {
   set_time_limit(300s)
