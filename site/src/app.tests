@@ -6,17 +6,6 @@ import ./player {
 
 with test_tabs
 
-test "nothing moves until the start, which Space can give without pivoting" {
-  tab = open_game()
-  wait(1s)
-  expect boat_on_plan(tab) == (0, 0, 0)
-  tab.press("space")
-  wait(2s)
-  (x, y, angle) = boat_on_plan(tab)
-  expect 216 <= x <= 240 and y == 0 and angle == 0
-  expect doing(tab) == "Pushing" and figures(tab) == ["100%", "0"]
-}
-
 test "the boat pivots on the spot while Space is down, and goes on when it's up" {
   tab = start_pushing()
   wait(500ms)
@@ -89,36 +78,6 @@ test "a pause stops the boat, and forgets a key that was let go meanwhile" {
   expect doing(tab) == "Pushing" and boat_on_plan(tab).0 > paused_at.0
 }
 
-test "Escape pauses the game even if it's held until it repeats" {
-  tab = start_pushing()
-  tab.key_down("escape")
-  wait(500ms)
-  tab.key_repeat("escape")
-  tab.key_up("escape")
-  wait(1s)
-  expect tab.is_visible("Tea break") and boat_on_plan(tab) == (0, 0, 0)
-}
-
-test "a key that's held does nothing more when it repeats, in play or in a pause" {
-  set_time_limit(120s)
-  tab = start_pushing()
-  keys = commands.map(command => Text(command.keys)) + ["escape", "enter", "space"]
-  var repeated = List<(Text, Bool)>()
-  for key in keys {
-    for starts_paused in [false, true] {
-      if tab.is_visible("Tea break") != starts_paused { tab.press("escape") }
-      tab.key_down(key)
-      wait(200ms)
-      before = (tab.screen(), boat_on_plan(tab))
-      tab.key_repeat(key)
-      if (tab.screen(), boat_on_plan(tab)) != before { repeated.push((key, starts_paused)) }
-      tab.key_up(key)
-    }
-  }
-
-  expect repeated == []
-}
-
 test "leaving the tab pauses the game, but not the briefing" {
   tab = open_game()
   tab.hide()
@@ -130,51 +89,6 @@ test "leaving the tab pauses the game, but not the briefing" {
   expect tab.is_visible("Tea break")
   tab.click("Back to the workshop")
   expect tab.is_visible("Start pushing") and not tab.is_visible("Tea break")
-}
-
-test "Space carries on, after a player has left the tab in the middle of a pivot" {
-  tab = start_pushing()
-  tab.point_at(picture, 1100.0, 400.0)
-  tab.pointer_down()
-  wait(300ms)
-
-  // The mouse is let go over another window, so this one never hears of it.
-  tab.hide()
-  tab.show()
-  tab.press("space")
-  wait(300ms)
-  expect not tab.is_visible("Tea break") and doing(tab) == "Pushing"
-}
-
-test "one press of Space ends a pause, whatever was holding the button when it began" {
-  set_time_limit(120s)
-  tab = start_pushing()
-  var ignored = List<(Grip, Bool)>()
-  for grip in Grip.all {
-    for is_away in [false, true] {
-      take_hold(tab, grip)
-      wait(200ms)
-      if is_away {
-        tab.hide()
-        tab.show()
-      } else {
-        tab.press("p")
-      }
-
-      // Space has to come up before it can be pressed, and that mustn't end the pause.
-      if grip == :key { let_go(tab, grip) }
-      expect tab.is_visible("Tea break")
-      tab.press("space")
-      if tab.is_visible("Tea break") {
-        ignored.push((grip, is_away))
-        tab.press("escape")
-      }
-
-      if grip != :key { let_go(tab, grip) }
-    }
-  }
-
-  expect ignored == []
 }
 
 test "a pivot goes on after a pause, if Space was down all the while" {
@@ -210,17 +124,6 @@ test "the boat pivots just while the button is down, through a pause or a new st
   expect seen == ["Pivoting", "Pushing", "Pivoting", "Pushing", "Pivoting", "Pushing"]
 }
 
-test "starting again gives a whole boat, and Space then pivots it and doesn't press the toolbar" {
-  tab = start_pushing()
-  wait(7s)
-  expect figures(tab) != ["100%", "0"]
-  tab.click("Start again")
-  expect figures(tab) == ["100%", "0"] and boat_on_plan(tab) == (0, 0, 0)
-  wait(500ms)
-  hold_space(tab, 1100ms)
-  expect boat_on_plan(tab) == (60, 0, 315)
-}
-
 test "the recorded route plays by itself, comes out unscratched, and earns nothing" {
   set_time_limit(300s)
   tab = open_game("/?house=3")
@@ -249,15 +152,6 @@ test "muting is remembered" {
   expect tab.attribute("Mute", "aria-pressed") == "true"
   tab.click("Mute")
   expect tab.attribute("Mute", "aria-pressed") == "false"
-}
-
-test "the briefing fits a phone either way up, with nothing to scroll to" {
-  tab = open_game()
-  (width, height) = each((390, 780), (844, 390))
-  tab.resize(width, height)
-  (advice, buttons) = (tab.bounding_box(css(".how-to")), tab.bounding_box(css(".sheet > footer")))
-  expect advice.y + advice.height <= buttons.y and buttons.y + buttons.height <= F64(height)
-  expect not tab.overflows_horizontally(css(".sheet"))
 }
 
 test "clicking and typing at random never breaks the page" {

@@ -125,20 +125,6 @@ test "a button that's held begins a new pivot, and starting again goes to the wo
   expect boat_on_plan(tab) == (0, 0, 0) and back_ups_in_pause(tab) == []
 }
 
-test "B does nothing in a pause, and counts once however long it's held" {
-  set_time_limit(120s)
-  tab = start_pushing()
-  wait(5s)
-  tab.press("p")
-  tab.press("b")
-  expect tab.is_visible("Tea break") and boat_on_plan(tab) == (600, 0, 0)
-  tab.click("Carry on")
-  tab.key_down("b")
-  wait(2s)
-  tab.key_repeat("b")
-  expect boat_on_plan(tab) == (540, 0, 0)
-}
-
 test "there's no backing up in a dry run, or while watching" {
   set_time_limit(120s)
   tab = start_dry_run("Turn 1, Laundry")

@@ -3,7 +3,8 @@ import test_tabs { BoundingBox, BrowserTab, becomes_true, css, role, wait }
 import ./first_house { Turn, at_half_pace, clean_haul, first_turn, leaky_haul, right_angle }
 import ./player {
   choose_house, doing, figures, finish_dry_run, finish_haul, haul_out, hull_and_leaks, let_go,
-  middle_of, modes, offers, open_phone, sail_home, take_hold, take_turns, tells_of_failed_save,
+  middle_of, modes, offers, open_game, open_phone, sail_home, take_hold, take_turns,
+  tells_of_failed_save,
 }
 import ./rules/basement { Basement }
 import ./rules/haul { Haul }
@@ -102,6 +103,15 @@ test "the briefing shows all of its advice, its house and its buttons" {
   fail_a_save_and_expect_fit(tab)
   expect tab.is_visible("There’s no such house, so here’s number 999.")
   expect tab.is_visible("999 Shipwright Lane") and tab.texts(css(".how-to li")).size == 3
+}
+
+test "the briefing fits a phone either way up, with nothing to scroll to" {
+  tab = open_game()
+  (width, height) = each((390, 780), (844, 390))
+  tab.resize(width, height)
+  (advice, buttons) = (tab.bounding_box(css(".how-to")), tab.bounding_box(css(".sheet > footer")))
+  expect advice.y + advice.height <= buttons.y and buttons.y + buttons.height <= F64(height)
+  expect not tab.overflows_horizontally(css(".sheet"))
 }
 
 test "while the boat moves, no button, gauge, map or prompt covers another" {

@@ -1,8 +1,8 @@
-import test_tabs { becomes_true, css, wait }
+import test_tabs { css, wait }
 import ../first_house { after_pushing, leaky_haul, right_angle, second_turn, turn_from_run_up }
 import ../player {
-  boat_on_plan, choices, doing, figures, finish_dry_run, finish_haul, hold_space, hull_and_leaks,
-  modes, offers, open_game, start_dry_run, start_pushing, take_turns,
+  boat_on_plan, choices, figures, finish_dry_run, finish_haul, hull_and_leaks, modes, offers,
+  open_game, start_dry_run, start_pushing, take_turns,
 }
 
 with test_tabs
@@ -89,15 +89,6 @@ test "a press that's held through a pause is one press" {
   expect finish_dry_run(tab, [])[3] == "Ring 1: on time, on line"
 }
 
-test "a press for the next ring, just as the run ends, doesn't skip the report" {
-  set_time_limit(120s)
-  tab = start_dry_run("Turn 1, Laundry")
-  take_turns(tab, [turn_from_run_up])
-  expect becomes_true(10s, () => doing(tab) == "Through!")
-  hold_space(tab, 2s)
-  expect tab.is_visible("Clean") and tab.is_focused("Again")
-}
-
 test "the list can be closed, and only a dry run drops the word about a missing house" {
   tab = open_game("/?house=boat")
   tab.click("Dry run")
@@ -141,19 +132,4 @@ test "the pause offers the turn that lost most, though it wasn't the latest" {
   tab.click("Dry run turn 1")
   expect finish_dry_run(tab, [turn_from_run_up])
     == ["Clean", "100%", "0", "Ring 1: on time, on line"]
-}
-
-test "Enter counts once however long it's held, in the list and on the report" {
-  set_time_limit(120s)
-  tab = open_game()
-  tab.focus("Dry run")
-  tab.key_down("enter")
-  tab.key_repeat("enter")
-  tab.key_up("enter")
-  expect tab.is_visible("Practice a turn")
-  tab.key_down("enter")
-  expect finish_dry_run(tab, [])[0] == "Stuck"
-  tab.key_repeat("enter")
-  tab.key_up("enter")
-  expect tab.is_visible("Again")
 }

@@ -1,0 +1,27 @@
+// The pause. A key that's pressed in a dialog never reaches the page, so no shortcut works here.
+import widgets/dialog { Dialog }
+import ../controls/keyboard
+import ../game
+import ./practice { HalfPace, PracticeWorstTurn }
+import ./start_button { StartButton }
+
+pub view Paused() {
+  <Dialog
+    class="pause"
+    aria-label="Paused"
+    on.keydown={keyboard.ignore_held_space(event)}
+    on.close={game.resume()}
+  >
+    <h2>"Tea break"</h2>
+    <p>"The boat can wait. It has had plenty of practice."</p>
+    if game.phase is :practicing | :hauling { <HalfPace/> }
+    <footer>
+      <button on.click={game.give_up()}>"Back to the workshop"</button>
+      <PracticeWorstTurn/>
+      if game.turn_to_retake is some(turn) {
+        <StartButton on.click={game.back_up()}>"Back up to turn {turn}"</StartButton>
+      }
+      <button class="primary" autofocus on.click={game.resume()}>"Carry on"</button>
+    </footer>
+  </Dialog>
+}
