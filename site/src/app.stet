@@ -1,7 +1,8 @@
 // The page: a canvas that fills the window, with the controls over it.
 import widgets/tooltips { Tooltips }
-import ./button
+import ./controls/button
 import ./controls/keyboard
+import ./controls/pointer
 import ./game
 import ./rules/haul { Haul }
 import ./rules/logbook { Logbook }
@@ -35,8 +36,8 @@ view Page() {
     class="light"
     on.keydown={keyboard.press(event)}
     on.keyup={keyboard.release(event)}
-    on.pointerup={button.release(:pointer(event.id))}
-    on.pointercancel={button.release(:pointer(event.id))}
+    on.pointerup={pointer.release(event)}
+    on.pointercancel={pointer.release(event)}
   >
     <Stage/>
     match game.phase {

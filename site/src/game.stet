@@ -1,6 +1,6 @@
 // The state of the game, and its clock.
 import router
-import ./button
+import ./controls/button
 import ./records
 import ./rules/carry { Pace }
 import ./rules/house { House }
@@ -100,11 +100,7 @@ pub fn give_up() {
 
 pub fn choose_pace(chosen: Pace) { @chosen_pace = chosen }
 
-// Every press counts after carrying on, since the boat may be at a ring.
-pub fn pause() {
-  @is_paused = @is_moving
-  button.forget_start()
-}
+pub fn pause() { @is_paused = @is_moving }
 
 pub fn resume() {
   @is_paused = false

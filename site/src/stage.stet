@@ -1,34 +1,25 @@
 // The canvas, which paints the game's state in each frame.
 import browser
-import ./button
+import ./controls/pointer
 import ./game
 import ./paint/camera { Camera, Screen }
 import ./paint/pen { Pen }
 import ./paint/pond_scene { PondScene }
 import ./paint/basement_scene { BasementScene }
 
-// Pressing anywhere on the picture holds the button. With a handler for moves, the canvas keeps
-// the pointer until it's let go, even if that's somewhere else. The page hears the release, since
-// the pause may be over the canvas by then.
-//
-// Left to the browser, a touch would end in a click on whatever is under the finger as it lifts,
-// which may be a card that has come up since.
 pub view Stage() {
   <canvas
     role="img"
     aria-label="The boat, seen from above"
     on.mount={await animate(element)}
-    on.pointerdown={press(event)}
+    on.pointerdown={pointer.press(event)}
+    // Having this handler makes the canvas keep the pointer until it's let go, wherever that is.
     on.pointermove={}
+    // Left to the browser, a touch would end in a click on whatever is under the finger as it
+    // lifts, which may be a card that has come up since.
     on.touchstart={event.prevent_default()}
     on.contextmenu={if game.is_running { event.prevent_default() }}
   ></canvas>
-}
-
-fn press(event: PointerEvent) {
-  if event.button == 0 and game.is_running and not button.is_second_click(event) {
-    button.press(:pointer(event.id))
-  }
 }
 
 fn animate(canvas: HTMLCanvasElement) {

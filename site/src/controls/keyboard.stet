@@ -4,7 +4,7 @@ import browser
 import widgets/shortcuts { Command }
 import ../game
 import ../sound
-import ../button
+import ./button
 
 type Shortcut = pause | back_up | restart | mute
 

@@ -1,6 +1,7 @@
 // The cards that are shown before and after the boat moves.
 import icons { Icon }
 import widgets/shortcuts { KeyCaps }
+import ../controls/double_click { StartButton }
 import ../game
 import ../records
 import ../rules/house { House, turn_count }
@@ -13,7 +14,6 @@ import ../sound
 import ./diagrams { Damage, FloorPlan }
 import ./houses { HousePicker, Stars }
 import ./practice { ChooseTurn, PracticeWorstTurn }
-import ./start_button { StartButton }
 
 pub view Briefing() {
   <section class="sheet" aria-label="Before you start">

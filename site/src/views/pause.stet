@@ -1,9 +1,9 @@
 // The pause. A key that's pressed in a dialog never reaches the page, so no shortcut works here.
 import widgets/dialog { Dialog }
+import ../controls/double_click { StartButton }
 import ../controls/keyboard
 import ../game
 import ./practice { HalfPace, PracticeWorstTurn }
-import ./start_button { StartButton }
 
 pub view Paused() {
   <Dialog

@@ -1,10 +1,10 @@
 // The ways to learn a house: dry runs, their reports, and half pace.
 import widgets/dialog { Dialog }
+import ../controls/double_click { StartButton }
 import ../game
 import ../rules/dry_run { DryRun }
 import ../rules/wording { dry_run_title, mark_text, percent_text, turn_name }
 import ./diagrams { Damage }
-import ./start_button { StartButton }
 
 pub view ChooseTurn() {
   var is_choosing = false

@@ -1,8 +1,8 @@
 // The buttons in the top corner, which are there on every screen.
 import icons { Icon }
+import ../controls/double_click { StartButton }
 import ../game
 import ../sound
-import ./start_button { StartButton }
 
 pub view Toolbar() {
   <div class="tools">

@@ -1,10 +1,10 @@
 // The second click on a button that sets the boat off doesn't pivot it.
 import test_tabs { BrowserTab, css, role, wait }
-import ./player {
+import ../player {
   Grip, boat_on_plan, doing, hold_space, let_go, middle_of, open_game, open_phone, start_pushing,
   take_hold,
 }
-import ./screens { Screen, go_to }
+import ../screens { Screen, go_to }
 
 with test_tabs
 

@@ -1,14 +1,41 @@
-// A press that begins on the picture chooses nothing on a card or a pause that comes up under it.
 import test_tabs { BrowserTab, css, wait }
-import ./first_house { clean_haul, leaky_haul, turn_from_run_up }
-import ./player {
-  Grip, doing, hull_and_leaks, let_go, middle_of, open_phone, take_hold, take_turns,
+import ../first_house { clean_haul, leaky_haul, turn_from_run_up }
+import ../player {
+  Grip, boat_on_plan, doing, hull_and_leaks, let_go, middle_of, open_phone, picture, start_pushing,
+  take_hold, take_turns,
 }
-import ./screens { Screen, approach, arrive, go_to, wait_until_card_is_due }
+import ../screens { Screen, approach, arrive, go_to, wait_until_card_is_due }
 
 with test_tabs
 
-// The card comes up while the finger is on the middle of the prompt.
+test "a touch that's interrupted lets go" {
+  tab = start_pushing()
+  tab.finger_down(picture, 600.0, 300.0)
+  wait(200ms)
+  expect doing(tab) == "Pivoting"
+  tab.cancel_touch()
+  wait(200ms)
+  expect doing(tab) == "Pushing"
+}
+
+test "a right click doesn't pivot, and one finger can take over a pivot from another" {
+  tab = start_pushing()
+  wait(1s)
+  tab.right_click(picture)
+  wait(1s)
+  expect boat_on_plan(tab) == (240, 0, 0)
+  tab.finger_down(picture, 600.0, 300.0)
+  wait(500ms)
+  tab.finger_down(picture, 700.0, 300.0, finger: 2)
+  tab.finger_up()
+  wait(600ms)
+  expect doing(tab) == "Pivoting" and boat_on_plan(tab) == (240, 0, 315)
+  tab.finger_up(finger: 2)
+  wait(100ms)
+  expect doing(tab) == "Pushing"
+}
+
+// The card comes up while the finger is on the middle of the prompt, and mustn't take its click.
 fn touch_late(tab: BrowserTab, words: Str) {
   wait_until_card_is_due(tab, words)
   take_hold(tab, :finger, at: middle_of(tab.bounding_box(css(".prompt"))))
