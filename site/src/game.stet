@@ -26,11 +26,12 @@ pub var is_paused = false
 pub var chosen_pace = Pace.full
 pub live pace = @play.pace(@chosen_pace)
 
-// This goes up whenever the boat is put back in the workshop or before a turn, or launched.
-pub var scene_number = 0
+// How the boat has been put somewhere else. A new scene is painted afresh, but a boat that has
+// backed up is in the same haul, so its scene carries on.
+pub type Jump = new_scene | backed_up
 
-// This goes up whenever the boat backs up. It's the same haul, so its scene carries on.
-pub var take_number = 0
+// The picture has yet to follow this.
+var unshown_jump: Jump? = none
 
 pub live is_moving = @phase is :watching | :practicing | :hauling | :sailing
 pub live is_running = @is_moving and not @is_paused
@@ -55,63 +56,76 @@ task name_house_in_address {
 
 pub fn move_to(house: House) {
   @play = Play(house)
-  begin_scene()
+  finish_jump(:new_scene)
   records.note_visit(house)
 }
 
-// The briefing already shows a whole boat in the workshop, so its scene carries on.
+// The briefing already shows a whole boat at rest in the workshop, so from there it's no jump.
 pub fn start_hauling() {
-  is_new_scene = @phase != :briefing
+  is_from_briefing = @phase == :briefing
   @play.restart(:hauling)
-  if is_new_scene { begin_scene() } else { resume() }
+  if not is_from_briefing { finish_jump(:new_scene) }
 }
 
 // The helpers follow the plan's recorded route by themselves.
 pub fn watch_route() {
   @play.restart(:watching)
-  begin_scene()
+  finish_jump(:new_scene)
 }
 
 pub fn practice(turn: Int) {
   @play.practice(turn)
-  begin_scene()
+  finish_jump(:new_scene)
 }
 
 pub fn launch() {
-  if @play.launch() { begin_scene() }
+  if @play.launch() { finish_jump(:new_scene) }
 }
 
+// Does nothing on a card.
 pub fn start_again() {
+  if not @is_moving { return }
   if @dry_run is some(run) { return practice(run.turn) }
   if @phase == :sailing { launch() } else { start_hauling() }
 }
 
 pub fn back_up() {
-  if not @play.back_up() { return }
-  @take_number += 1
-  @part_tick = 0.0
-  resume()
+  if @play.back_up() { finish_jump(:backed_up) }
 }
 
 pub fn give_up() {
   @play.restart(:briefing)
-  begin_scene()
+  finish_jump(:new_scene)
 }
 
 pub fn choose_pace(chosen: Pace) { @chosen_pace = chosen }
 
 pub fn pause() { @is_paused = @is_moving }
 
-pub fn resume() {
+pub fn carry_on() {
   @is_paused = false
-  @last_place = @place
-  button.forget_tap()
+  come_to_rest()
 }
 
-fn begin_scene() {
-  @scene_number += 1
+// Once the Play has put the boat somewhere else, this ends any pause and starts the tick afresh.
+fn finish_jump(jump: Jump) {
+  if @unshown_jump != :new_scene { @unshown_jump = jump }
+  @is_paused = false
   @part_tick = 0.0
-  resume()
+  come_to_rest()
+}
+
+// The picture is told of each jump once.
+pub fn take_jump() -> Jump? {
+  jump = try @unshown_jump
+  @unshown_jump = none
+  jump
+}
+
+// The boat is drawn just where it is, and a tap that no tick has read is dropped.
+fn come_to_rest() {
+  @last_place = @place
+  button.forget_tap()
 }
 
 // Nobody can see the boat from another window, and a key that's let go there is never reported.
@@ -145,5 +159,5 @@ fn tick() {
   if @play.tick(button.read(), @pace) is some(award) { records.note_score(award) }
 
   // A card has come up. If that's the briefing, the recording has put the boat back.
-  if @phase == :briefing { begin_scene() } else if not @is_moving { resume() }
+  if @phase == :briefing { finish_jump(:new_scene) } else if not @is_moving { come_to_rest() }
 }

@@ -31,14 +31,18 @@ fn animate(canvas: HTMLCanvasElement) {
     seconds = if game.is_paused { 0.0 } else { min(now - last_frame, 100.0) / 1000.0 }
     last_frame = now
     screen = fit(canvas)
-    if film.scene_number != game.scene_number { film = Film(screen) }
-    if film.take_number != game.take_number { film.cut_to_boat(screen) }
+    match game.take_jump() {
+      some(:new_scene) => film = Film(screen)
+      some(:backed_up) => film.cut_to_boat(screen)
+      none => {}
+    }
+
     film.shoot(pen, screen, seconds)
   }
 }
 
 type Scene = indoors(BasementScene) | outdoors(PondScene)
-type Film { scene_number: Int, take_number: Int, scene: Scene, camera: Camera }
+type Film { scene: Scene, camera: Camera }
 
 fn Film.new(screen: Screen) -> Film {
   scene: Scene = match game.voyage {
@@ -46,17 +50,11 @@ fn Film.new(screen: Screen) -> Film {
     none => :indoors(BasementScene(game.basement, game.haul))
   }
 
-  Film {
-    scene_number: game.scene_number,
-    take_number: game.take_number,
-    scene,
-    camera: wanted_camera(screen),
-  }
+  Film { scene, camera: wanted_camera(screen) }
 }
 
 // The player has only three seconds before the ring, which is too few to wait for the camera.
 fn Film.cut_to_boat(edit self, screen: Screen) {
-  @take_number = game.take_number
   @camera = wanted_camera(screen)
   if edit @scene is :indoors(scene) { scene.regroup(game.basement, game.haul) }
 }

@@ -27,7 +27,7 @@ pub fn press(event: KeyEvent) {
     match shortcut {
       :pause => game.pause()
       :back_up => game.back_up()
-      :restart => if game.is_moving { game.start_again() }
+      :restart => game.start_again()
       :mute => sound.toggle()
     }
   }

@@ -10,7 +10,7 @@ pub view Paused() {
     class="pause"
     aria-label="Paused"
     on.keydown={keyboard.ignore_held_space(event)}
-    on.close={game.resume()}
+    on.close={game.carry_on()}
   >
     <h2>"Tea break"</h2>
     <p>"The boat can wait. It has had plenty of practice."</p>
@@ -21,7 +21,7 @@ pub view Paused() {
       if game.turn_to_retake is some(turn) {
         <StartButton on.click={game.back_up()}>"Back up to turn {turn}"</StartButton>
       }
-      <button class="primary" autofocus on.click={game.resume()}>"Carry on"</button>
+      <button class="primary" autofocus on.click={game.carry_on()}>"Carry on"</button>
     </footer>
   </Dialog>
 }

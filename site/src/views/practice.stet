@@ -50,7 +50,9 @@ pub view Report(run: DryRun) {
     </ul>
     <HalfPace/>
     <footer>
-      <StartButton class="primary" autofocus on.click={game.start_again()}>"Again"</StartButton>
+      <StartButton class="primary" autofocus on.click={game.practice(run.turn)}>
+        "Again"
+      </StartButton>
       if run.turn < game.basement.turns.size {
         <StartButton on.click={game.practice(run.turn + 1)}>"Next turn"</StartButton>
       }

@@ -45,6 +45,8 @@ test "starting again repeats the dry run" {
   tab = start_dry_run("Turn 2, Boiler room")
   expect finish_dry_run(tab, [(2600ms, right_angle)])
     == ["Scraped", "93.5%", "2", "Ring 1: 48 cm early, on line"]
+  tab.press("r")
+  expect tab.is_visible("Scraped")
   tab.click("Again")
   wait(1s)
   tab.press("r")
