@@ -1,10 +1,13 @@
 // The basement of a house: its plan, and what each room is used for.
 import random
 import ./architect { back_door_of, propose_walls }
+import ./carry { ticks_a_second }
 import ./geometry { Point, Rect, cm }
 import ./house { House, clearance }
 import ./itinerary { Itinerary, Turn }
 import ./plan { Plan }
+
+const run_up_ticks = 3 * ticks_a_second
 
 pub table RoomKind | label: Str {
   workshop         | "Workshop"
@@ -60,6 +63,16 @@ fn kind_of_room(index: Int, proposed_count: Int, uses: [RoomKind]) -> RoomKind {
 
 // Turns count from 1, and each one's room has a hall before it. One past the last gives the garden.
 pub fn Basement.room_of(self, turn: Int) -> Room { @rooms[2 * turn] }
+
+// The tick of the route where the run-up to a turn starts. A dry run starts there, and so does a
+// boat that has backed up.
+pub fn Basement.run_up_to(self, turn: Int) -> Int { @turns[turn - 1].from - run_up_ticks }
+
+// The tick that's three seconds, at 60 ticks a second, before a turn's first ring. This is for the
+// claims, which keep a figure of their own so that a slip in `run_up_to` can't change them too.
+pub spec fn three_seconds_before(basement: Basement, turn: Int) -> Int {
+  basement.turns[turn - 1].from - 180
+}
 
 pub fn Basement.bounds(self) -> Rect {
   var bounds = @plan.garden

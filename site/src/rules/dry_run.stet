@@ -1,14 +1,12 @@
 // Practice at one turn. The boat is an ordinary haul that starts partway along the route.
-import ./basement { Basement }
-import ./carry { Button, ticks_a_second }
+import ./basement { Basement, three_seconds_before }
+import ./carry { Button }
 import ./geometry { Rect }
 import ./haul { Haul, is_all_in, stepped }
 import ./itinerary { Turn }
 import ./plan { Plan }
 import ./ring { Mark, Press, mark_ring }
 import ./route { Pivot }
-
-const run_up_ticks = 3 * ticks_a_second
 
 pub type DryRun {
   pub readonly turn: Int,
@@ -25,13 +23,13 @@ pub type DryRun {
 
 pub fn DryRun.new(basement: Basement, turn: Int) -> DryRun {
   claim result.turn == turn and not result.is_over
-  claim result.start == basement.turns[turn - 1].from - 180
+  claim result.start == three_seconds_before(basement, turn)
   claim result.goal == basement.room_of(turn + 1).area
 
   Turn { from, to } = basement.turns[turn - 1]
   DryRun {
     turn,
-    start: from - run_up_ticks,
+    start: basement.run_up_to(turn),
     goal: basement.room_of(turn + 1).area,
     rings: basement.plan.route.pivots_between(from, to),
   }

@@ -224,7 +224,8 @@ pub spec fn is_on_route(haul: Haul, plan: Plan) -> Bool {
     and (haul.is_out or haul.ticks < plan.route.buttons.size)
 }
 
-// Follows the whole route at once, as the page does a tick at a time.
+// Follows the whole route at once, as watching does a tick at a time. The game never calls this.
+// It's here to carry its claim.
 pub fn Haul.rehearse(plan: Plan) -> Haul {
   // Every plan's recorded route gets the boat out unscratched.
   claim result.is_out and result.hull.kept == design.cells and result.hull.lost.is_empty()
@@ -244,7 +245,8 @@ pub spec fn is_in_step(haul: Haul, plan: Plan, tick: Int) -> Bool {
   plan.route.carries.get(tick) == haul.carry and haul.strain == 0
 }
 
-// Makes the recorded presses from this tick to the last.
+// Makes the recorded presses from this tick to the last. The game never calls this either. It's
+// here to carry the claim that a boat which has backed up can get out.
 pub fn Haul.rehearse_from(self, plan: Plan, from: Int) -> Haul {
   proved require 0 <= from < plan.route.buttons.size and is_in_step(self, plan, from)
 

@@ -2,9 +2,10 @@
 // garden.
 fn after(visits: [(Int, Size)]) -> Losses {
   basement = Basement(1)
-  var losses = Losses(basement)
+  var losses = Losses(basement), progress = Progress()
   for (room, lost) in visits {
-    losses.note(basement, basement.rooms[room].area.center(), lost)
+    progress.follow(basement, basement.rooms[room].area.center())
+    losses.note(progress, lost)
   }
 
   losses
@@ -20,10 +21,4 @@ test "the worst turn lost most, and is the first of equals, whichever was lost f
   expect after([(2, 5), (4, 6)]).worst_turn() == 2
   expect after([(2, 5), (4, 5)]).worst_turn() == 1
   expect after([(4, 5), (2, 5)]).worst_turn() == 1
-}
-
-test "there's no turn until the mast has been in one's room, and then it's the latest" {
-  expect after([(0, 0), (1, 5)]).turn is none
-  expect after([(2, 0), (3, 0)]).turn == 1 and after([(2, 0), (1, 0), (0, 0)]).turn == 1
-  expect after([(2, 0), (4, 0), (3, 0)]).turn == 2 and after([(4, 0), (2, 0)]).turn == 1
 }

@@ -1,12 +1,13 @@
 // The game at one house, from its briefing to its verdict. The page can change it only by these
 // methods, so no handler can break its claims.
-import ./basement { Basement }
+import ./basement { Basement, three_seconds_before }
 import ./carry { Button, Pace }
 import ./dry_run { DryRun }
 import ./haul { Haul, is_in, is_in_step, is_on_route, stepped }
 import ./house { House }
 import ./logbook { Score }
 import ./losses { Losses, is_noted }
+import ./progress { Progress, has_followed }
 import ./voyage { Voyage }
 
 // The last moment of a haul or a voyage stays on the screen for this long before its card appears.
@@ -25,6 +26,7 @@ pub type Phase =
 pub type Play {
   pub readonly basement: Basement,
   pub readonly haul: Haul,
+  progress: Progress = Progress(),
   losses: Losses,
   // This is half if the boat has moved at half pace since it left the workshop, however briefly.
   pub readonly hauled_at: Pace = :full,
@@ -105,9 +107,10 @@ pub fn Play.open(asked: Str, remembered: House) -> Play {
 pub fn Play.restart(edit self, phase: Phase) {
   proved require phase is :briefing | :watching | :hauling
   claim @phase == phase and @haul == Haul(@basement.plan) and @hauled_at == :full
-  claim @losses == Losses(@basement)
+  claim @progress.turn is none and @losses == Losses(@basement)
 
   @haul = Haul(@basement.plan)
+  @progress = Progress()
   @losses = Losses(@basement)
   @hauled_at = :full
   @voyage = none
@@ -121,7 +124,7 @@ pub fn Play.restart(edit self, phase: Phase) {
 pub fn Play.practice(edit self, turn: Int) {
   require @phase != :watching
   claim @phase == :practicing and @dry_run == DryRun(@basement, turn)
-  claim is_on_route(@haul, @basement.plan) and @haul.ticks == @basement.turns[turn - 1].from - 180
+  claim is_on_route(@haul, @basement.plan) and @haul.ticks == three_seconds_before(@basement, turn)
 
   @restart(:briefing)
   run = DryRun(@basement, turn)
@@ -143,27 +146,28 @@ pub fn Play.worst_turn(self) -> Int? {
 // The turn to offer to back up to.
 pub fn Play.turn_to_retake(self) -> Int? {
   claim (result is not none)
-    == (@phase == :hauling and not @haul.is_out and @losses.turn is not none)
-  claim result is none or result == @losses.turn
+    == (@phase == :hauling and not @haul.is_out and @progress.turn is not none)
+  claim result is none or result == @progress.turn
 
-  if @phase == :hauling and not @haul.is_out { @losses.turn } else { none }
+  if @phase == :hauling and not @haul.is_out { @progress.turn } else { none }
 }
 
-// Puts the same boat where a dry run of that turn starts. Returns false if there's no such turn.
+// Puts the same boat at the start of that turn's run-up. Returns false if there's no such turn.
 pub fn Play.back_up(edit self) -> Bool {
   claim result == (old @turn_to_retake() is not none)
   claim if not result { identical(self, old self) }
 
-  // It's the same haul, with the same hull, losses and pace, so nothing is mended or forgiven.
+  // It's the same haul, with the same hull, progress, losses and pace, so nothing is mended or
+  // forgiven.
   claim identical(self, Play { ..old self, haul: @haul }) and @haul.hull == old @haul.hull
 
   // That's all that `Haul.rehearse_from` needs to get it out without losing any more.
   claim if old @turn_to_retake() is some(turn) {
-    is_in_step(@haul, @basement.plan, @basement.turns[turn - 1].from - 180)
+    is_in_step(@haul, @basement.plan, three_seconds_before(@basement, turn))
   }
 
   turn = @turn_to_retake() else return false
-  @haul.back_up(@basement.plan, DryRun(@basement, turn).start)
+  @haul.back_up(@basement.plan, @basement.run_up_to(turn))
   true
 }
 
@@ -208,15 +212,10 @@ pub fn Play.tick(edit self, button: Button, pace: Pace) -> Award? {
   claim if old @voyage is some(voyage) { identical(@voyage, some(sailed(voyage, button))) }
   claim if old @phase is not (:watching | :practicing | :hauling) { @haul == old @haul }
 
-  // What a real haul loses is counted where its mast has got to.
+  // A real haul's progress follows its mast, and what it loses is counted there.
   claim if old @phase == :hauling {
-    is_noted(
-      @losses,
-      old @losses,
-      @basement,
-      @haul.carry.pose.mast(),
-      @haul.hull.lost.size - old @haul.hull.lost.size,
-    )
+    has_followed(@progress, old @progress, @basement, @haul.carry.pose.mast())
+      and is_noted(@losses, old @losses, @progress, @haul.hull.lost.size - old @haul.hull.lost.size)
   }
 
   // One tick of hauling at half pace counts, and nothing else does.
@@ -268,7 +267,8 @@ fn Play.haul_on(edit self, button: Button, pace: Pace) {
   if pace == :half and not @haul.is_out { @hauled_at = :half }
   lost_before = @haul.hull.lost.size
   @haul.step(button, @basement.plan)
-  @losses.note(@basement, @haul.carry.pose.mast(), @haul.hull.lost.size - lost_before)
+  @progress.follow(@basement, @haul.carry.pose.mast())
+  @losses.note(@progress, @haul.hull.lost.size - lost_before)
   if @haul.is_out and has_lingered(edit @ticks_lingered) { @phase = :inspecting }
 }
 
