@@ -10,9 +10,9 @@ import ./rules/play { Play }
 import ./rules/voyage { Voyage }
 import ./stage { Stage }
 import ./views/cards { Briefing, Inspection, Verdict }
+import ./views/dry_runs { Report }
 import ./views/hud { HaulingHud, SailingHud }
 import ./views/pause { Paused }
-import ./views/practice { Report }
 import ./views/toolbar { Toolbar }
 
 // These cover every handler and task. The clock gives the game the player's button.
@@ -42,7 +42,7 @@ view Page() {
     <Stage/>
     match game.phase {
       :briefing => <Briefing/>
-      :watching | :practicing | :hauling => <HaulingHud/>
+      :watching | :dry_running | :hauling => <HaulingHud/>
       :reporting => if game.dry_run is some(run) { <Report run={run}/> }
       :inspecting => <Inspection/>
       :sailing => if game.voyage is some(voyage) { <SailingHud voyage={voyage}/> }

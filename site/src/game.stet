@@ -15,7 +15,7 @@ pub live haul = @play.haul
 pub live voyage = @play.voyage
 pub live dry_run = @play.dry_run
 pub live worst_turn = @play.worst_turn()
-pub live turn_to_retake = @play.turn_to_retake()
+pub live turn_to_back_up_to = @play.turn_to_back_up_to()
 pub live hauled_at = @play.hauled_at
 pub live phase = @play.phase
 pub live is_stand_in = @play.is_stand_in
@@ -33,7 +33,7 @@ pub type Jump = new_scene | backed_up
 // The picture has yet to follow this.
 var unshown_jump: Jump? = none
 
-pub live is_moving = @phase is :watching | :practicing | :hauling | :sailing
+pub live is_moving = @phase is :watching | :dry_running | :hauling | :sailing
 pub live is_running = @is_moving and not @is_paused
 pub live place = @voyage?.place else Placement.of(@haul.carry.pose)
 
@@ -73,8 +73,8 @@ pub fn watch_route() {
   finish_jump(:new_scene)
 }
 
-pub fn practice(turn: Int) {
-  @play.practice(turn)
+pub fn start_dry_run(turn: Int) {
+  @play.start_dry_run(turn)
   finish_jump(:new_scene)
 }
 
@@ -85,7 +85,7 @@ pub fn launch() {
 // Does nothing on a card.
 pub fn start_again() {
   if not @is_moving { return }
-  if @dry_run is some(run) { return practice(run.turn) }
+  if @dry_run is some(run) { return start_dry_run(run.turn) }
   if @phase == :sailing { launch() } else { start_hauling() }
 }
 

@@ -81,7 +81,7 @@ fn wanted_camera(screen: Screen) -> Camera {
   match game.phase {
     :briefing => Camera.beside_card(boat.position, 620.0, screen)
     :reporting | :inspecting => Camera.beside_card(boat.spot(-80.0, 0.0), 700.0, screen)
-    :watching | :practicing | :hauling => Camera.on(boat.spot(110.0, 0.0), 880.0, screen)
+    :watching | :dry_running | :hauling => Camera.on(boat.spot(110.0, 0.0), 880.0, screen)
     :sailing => Camera.on(boat.spot(280.0, 0.0), 1500.0, screen)
     :finished => Camera.beside_card(boat.position, 1000.0, screen)
   }

@@ -1,4 +1,4 @@
-// Practice at one turn. The boat is an ordinary haul that starts partway along the route.
+// A dry run of one turn. The boat is an ordinary haul that starts partway along the route.
 import ./basement { Basement, three_seconds_before }
 import ./carry { Button }
 import ./geometry { Rect }

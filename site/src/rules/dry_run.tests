@@ -14,7 +14,7 @@ fn played(basement: Basement, take run: DryRun, presses: [(Int, Int)]) -> (DryRu
   (run, haul)
 }
 
-fn practiced(house: House, turn: Int, presses: [(Int, Int)]) -> (DryRun, Haul) {
+fn dry_run_of(house: House, turn: Int, presses: [(Int, Int)]) -> (DryRun, Haul) {
   basement = Basement(house)
   played(basement, DryRun(basement, turn), presses)
 }
@@ -30,7 +30,7 @@ test "a dry run starts with a whole boat, 360 cm short of its turn's first ring"
 
 test "a dry run ends as the stern enters the next room, and the boat then stays where it is" {
   basement = Basement(1)
-  (ended, boat) = practiced(1, 1, [(180, 126)])
+  (ended, boat) = dry_run_of(1, 1, [(180, 126)])
   expect basement.room_at(boat.carry.pose.mast()) == :boiler_room and not boat.is_out
 
   // The middles of the last cells are 158 cm behind the mast, and a tick goes 2 cm.
@@ -41,14 +41,14 @@ test "a dry run ends as the stern enters the next room, and the boat then stays 
 }
 
 test "a dry run of the last turn ends in the garden" {
-  (_, haul) = practiced(1, 2, [(180, 126)])
+  (_, haul) = dry_run_of(1, 2, [(180, 126)])
   expect haul.is_out and haul.hull.is_unscratched()
 }
 
 test "a dry run ends when the boat is stuck, but not while it slides" {
-  (_, square_on) = practiced(1, 1, [])
+  (_, square_on) = dry_run_of(1, 1, [])
   expect square_on.headway == :stuck and square_on.hull.thousandths_left() == 644
-  (_, slanting) = practiced(1, 1, [(180, 36)])
+  (_, slanting) = dry_run_of(1, 1, [(180, 36)])
   expect slanting.headway == :stuck and slanting.hull.thousandths_left() == 564
 }
 
@@ -59,7 +59,7 @@ test "a boat that's never wholly in the goal ends its dry run in the garden" {
 }
 
 fn report(house: House, turn: Int, presses: [(Int, Int)]) -> List<Text> {
-  (run, haul) = practiced(house, turn, presses)
+  (run, haul) = dry_run_of(house, turn, presses)
   [dry_run_title(haul), percent_text(haul.hull.thousandths_left()), "{haul.hull.leaks().size}"]
     + run.marks().map(mark_text)
 }

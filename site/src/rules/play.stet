@@ -16,7 +16,7 @@ const lingering_ticks = 80
 pub type Phase =
   | briefing
   | watching
-  | practicing
+  | dry_running
   | reporting
   | hauling
   | inspecting
@@ -55,7 +55,7 @@ pub type Play {
     if old @phase == :watching and @phase != :watching { @haul == Haul(@basement.plan) }
   }
   // So does whoever leaves a dry run, whose boat is therefore never inspected, launched or scored.
-  claim (@dry_run is not none) == (@phase is :practicing | :reporting)
+  claim (@dry_run is not none) == (@phase is :dry_running | :reporting)
   claim every method {
     if old @dry_run is not none and @dry_run is none { @haul == Haul(@basement.plan) }
   }
@@ -65,12 +65,12 @@ pub type Play {
   // Only a new boat is rid of half pace, so sailing the same one again doesn't help.
   claim every method {
     if old @hauled_at == :half and @hauled_at == :full {
-      @phase == :practicing or @haul == Haul(@basement.plan)
+      @phase == :dry_running or @haul == Haul(@basement.plan)
     }
   }
   // A haul changes only as the clock ticks, by backing up, or by starting again, which gives the
   // only new cells. Only a dry run starts anywhere but the workshop.
-  claim every method except [tick, watch_on, practice_on, haul_on, back_up] {
+  claim every method except [tick, watch_on, dry_run_on, haul_on, back_up] {
     @haul == old @haul
       or @haul == Haul(@basement.plan)
       or (@dry_run is some(run) and @haul == Haul.partway(@basement.plan, run.start))
@@ -121,16 +121,16 @@ pub fn Play.restart(edit self, phase: Phase) {
 }
 
 // Abandons any other boat, and puts a whole one on the route before this turn.
-pub fn Play.practice(edit self, turn: Int) {
+pub fn Play.start_dry_run(edit self, turn: Int) {
   require @phase != :watching
-  claim @phase == :practicing and @dry_run == DryRun(@basement, turn)
+  claim @phase == :dry_running and @dry_run == DryRun(@basement, turn)
   claim is_on_route(@haul, @basement.plan) and @haul.ticks == three_seconds_before(@basement, turn)
 
   @restart(:briefing)
   run = DryRun(@basement, turn)
   @haul = Haul.partway(@basement.plan, run.start)
   @dry_run = run
-  @phase = :practicing
+  @phase = :dry_running
 }
 
 // The turn to offer a dry run of.
@@ -144,7 +144,7 @@ pub fn Play.worst_turn(self) -> Int? {
 }
 
 // The turn to offer to back up to.
-pub fn Play.turn_to_retake(self) -> Int? {
+pub fn Play.turn_to_back_up_to(self) -> Int? {
   claim (result is not none)
     == (@phase == :hauling and not @haul.is_out and @progress.turn is not none)
   claim result is none or result == @progress.turn
@@ -154,7 +154,7 @@ pub fn Play.turn_to_retake(self) -> Int? {
 
 // Puts the same boat at the start of that turn's run-up. Returns false if there's no such turn.
 pub fn Play.back_up(edit self) -> Bool {
-  claim result == (old @turn_to_retake() is not none)
+  claim result == (old @turn_to_back_up_to() is not none)
   claim if not result { identical(self, old self) }
 
   // It's the same haul, with the same hull, progress, losses and pace, so nothing is mended or
@@ -162,11 +162,11 @@ pub fn Play.back_up(edit self) -> Bool {
   claim identical(self, Play { ..old self, haul: @haul }) and @haul.hull == old @haul.hull
 
   // That's all that `Haul.rehearse_from` needs to get it out without losing any more.
-  claim if old @turn_to_retake() is some(turn) {
+  claim if old @turn_to_back_up_to() is some(turn) {
     is_in_step(@haul, @basement.plan, three_seconds_before(@basement, turn))
   }
 
-  turn = @turn_to_retake() else return false
+  turn = @turn_to_back_up_to() else return false
   @haul.back_up(@basement.plan, @basement.run_up_to(turn))
   true
 }
@@ -189,9 +189,9 @@ pub fn Play.launch(edit self) -> Bool {
 
 // The pace to run the clock at, given how the player has set the switch.
 pub fn Play.pace(self, chosen: Pace) -> Pace {
-  claim (result == :half) == (chosen == :half and @phase is :practicing | :hauling)
+  claim (result == :half) == (chosen == :half and @phase is :dry_running | :hauling)
 
-  if @phase is :practicing | :hauling { chosen } else { :full }
+  if @phase is :dry_running | :hauling { chosen } else { :full }
 }
 
 pub fn Play.tick(edit self, button: Button, pace: Pace) -> Award? {
@@ -210,7 +210,7 @@ pub fn Play.tick(edit self, button: Button, pace: Pace) -> Award? {
   }
 
   claim if old @voyage is some(voyage) { identical(@voyage, some(sailed(voyage, button))) }
-  claim if old @phase is not (:watching | :practicing | :hauling) { @haul == old @haul }
+  claim if old @phase is not (:watching | :dry_running | :hauling) { @haul == old @haul }
 
   // A real haul's progress follows its mast, and what it loses is counted there.
   claim if old @phase == :hauling {
@@ -225,7 +225,7 @@ pub fn Play.tick(edit self, button: Button, pace: Pace) -> Award? {
   }
 
   // A dry run earns nothing, and leads only to its report.
-  claim if old @dry_run is not none { result is none and @phase is :practicing | :reporting }
+  claim if old @dry_run is not none { result is none and @phase is :dry_running | :reporting }
 
   // The recording plays on until the boat is out.
   claim if old @phase == :watching and not old @haul.is_out {
@@ -234,7 +234,7 @@ pub fn Play.tick(edit self, button: Button, pace: Pace) -> Award? {
 
   match @phase {
     :watching => @watch_on()
-    :practicing => @practice_on(button)
+    :dry_running => @dry_run_on(button)
     :hauling => @haul_on(button, pace)
     :sailing => return @sail_on(button)
     else => {}
@@ -253,8 +253,8 @@ fn Play.watch_on(edit self) {
   }
 }
 
-fn Play.practice_on(edit self, button: Button) {
-  proved require @phase == :practicing
+fn Play.dry_run_on(edit self, button: Button) {
+  proved require @phase == :dry_running
 
   edit run = @dry_run else return
   run.step(edit @haul, button, @basement.plan)

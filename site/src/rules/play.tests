@@ -53,7 +53,7 @@ test "a boat can't be launched from the basement" {
 
 test "a dry run that reaches the garden earns nothing, and its boat can't be launched" {
   var play = Play(1)
-  play.practice(2)
+  play.start_dry_run(2)
   for button in List.filled(180, Button.up)
       + List.filled(126, Button.down)
       + List.filled(500, Button.up) {
@@ -67,7 +67,7 @@ test "a dry run that reaches the garden earns nothing, and its boat can't be lau
 
 test "a dry run abandons a boat that was hauled out" {
   var play = hauled_out(1)
-  play.practice(1)
+  play.start_dry_run(1)
   expect not play.haul.is_out and not play.launch()
 }
 
@@ -89,7 +89,7 @@ test "each haul counts its own losses, and a voyage or a dry run has no turn to 
   expect play.worst_turn() is none
   take_turns(edit play, [(306, 126), (318, 126), (900, 0)])
   expect play.losses.cells == [1026, 398] and play.worst_turn() == 1
-  play.practice(1)
+  play.start_dry_run(1)
   take_turns(edit play, [(300, 0)])
   expect not play.haul.hull.is_unscratched() and play.worst_turn() is none
 }
@@ -122,7 +122,7 @@ test "backing up frees a stuck boat, but keeps its losses and its half pace" {
   play.restart(:hauling)
   _ = play.tick(:up, :half)
   take_turns(edit play, [(660, 0)])
-  expect play.haul.headway == :stuck and play.turn_to_retake() == 1
+  expect play.haul.headway == :stuck and play.turn_to_back_up_to() == 1
   hull = copy play.haul.hull
   expect play.back_up() and play.haul.headway == :free and play.haul.carry.pose.x == 300 * cm
   take_turns(edit play, [(180, 126), (318, 126), (900, 0)])
@@ -141,7 +141,7 @@ test "a boat that backs up in the middle of a scrape sets off at full speed" {
 
 fn refuses_to_back_up(play: Play) -> Bool {
   var tried = play
-  play.turn_to_retake() is none and not tried.back_up() and tried == play
+  play.turn_to_back_up_to() is none and not tried.back_up() and tried == play
 }
 
 test "only a real haul backs up, from its first turn's room until it's out" {
@@ -153,10 +153,10 @@ test "only a real haul backs up, from its first turn's room until it's out" {
   take_turns(edit play, [(227, 0)])
   expect refuses_to_back_up(play)
   take_turns(edit play, [(1, 0)])
-  expect play.turn_to_retake() == 1
+  expect play.turn_to_back_up_to() == 1
   take_turns(edit play, [(102, 126), (318, 126)])
   while not play.haul.is_out {
-    expect play.turn_to_retake() == 2
+    expect play.turn_to_back_up_to() == 2
     _ = play.tick(:up, :full)
   }
 
@@ -166,7 +166,7 @@ test "only a real haul backs up, from its first turn's room until it's out" {
   expect play.launch() and refuses_to_back_up(play)
   play.restart(:hauling)
   expect refuses_to_back_up(play)
-  play.practice(1)
+  play.start_dry_run(1)
   take_turns(edit play, [(180, 0)])
   expect refuses_to_back_up(play)
   play.restart(:watching)
@@ -182,7 +182,7 @@ test "in every house, a boat backs up to the hall that it came by, and stays wit
   for index, turn in basement.turns {
     play.haul = Haul.partway(basement.plan, turn.from)
     _ = play.tick(:down, :full)
-    expect play.turn_to_retake() == index + 1 and play.back_up()
+    expect play.turn_to_back_up_to() == index + 1 and play.back_up()
     carry = play.haul.carry
     expect carry == basement.plan.route.carries[turn.from - 180]
     expect carry.swing is none and not play.haul.is_out

@@ -12,8 +12,8 @@ import ../rules/wording {
 }
 import ../sound
 import ./diagrams { Damage, FloorPlan }
+import ./dry_runs { ChooseTurn, DryRunOfWorstTurn }
 import ./houses { HousePicker, Stars }
-import ./practice { ChooseTurn, PracticeWorstTurn }
 
 pub view Briefing() {
   <section class="sheet" aria-label="Before you start">
@@ -84,7 +84,7 @@ pub view Inspection() {
     <footer>
       <button class="primary" autofocus on.click={game.launch()}>"Launch her"</button>
       <StartButton on.click={game.start_hauling()}>"Try the basement again"</StartButton>
-      <PracticeWorstTurn/>
+      <DryRunOfWorstTurn/>
     </footer>
   </section>
 }

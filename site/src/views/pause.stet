@@ -3,7 +3,8 @@ import widgets/dialog { Dialog }
 import ../controls/double_click { StartButton }
 import ../controls/keyboard
 import ../game
-import ./practice { HalfPace, PracticeWorstTurn }
+import ./dry_runs { DryRunOfWorstTurn }
+import ./pace { HalfPace }
 
 pub view Paused() {
   <Dialog
@@ -14,11 +15,11 @@ pub view Paused() {
   >
     <h2>"Tea break"</h2>
     <p>"The boat can wait. It has had plenty of practice."</p>
-    if game.phase is :practicing | :hauling { <HalfPace/> }
+    if game.phase is :dry_running | :hauling { <HalfPace/> }
     <footer>
       <button on.click={game.give_up()}>"Back to the workshop"</button>
-      <PracticeWorstTurn/>
-      if game.turn_to_retake is some(turn) {
+      <DryRunOfWorstTurn/>
+      if game.turn_to_back_up_to is some(turn) {
         <StartButton on.click={game.back_up()}>"Back up to turn {turn}"</StartButton>
       }
       <button class="primary" autofocus on.click={game.carry_on()}>"Carry on"</button>

@@ -7,7 +7,7 @@ import ../player {
 
 with test_tabs
 
-test "each turn can be practiced, and that earns nothing and moves no real boat" {
+test "each turn has a dry run, which earns nothing and moves no real boat" {
   set_time_limit(300s)
   tab = open_game()
   tab.click("Dry run")

@@ -1,10 +1,11 @@
-// The ways to learn a house: dry runs, their reports, and half pace.
+// The ways into a dry run, and its report.
 import widgets/dialog { Dialog }
 import ../controls/double_click { StartButton }
 import ../game
 import ../rules/dry_run { DryRun }
 import ../rules/wording { dry_run_title, mark_text, percent_text, turn_name }
 import ./diagrams { Damage }
+import ./pace { HalfPace }
 
 pub view ChooseTurn() {
   var is_choosing = false
@@ -18,7 +19,9 @@ view TurnList(on.close) {
     <h2>"Practice a turn"</h2>
     <div class="turns">
       for turn in 1..=game.basement.turns.size {
-        <StartButton on.click={game.practice(turn)}>{turn_name(game.basement, turn)}</StartButton>
+        <StartButton on.click={game.start_dry_run(turn)}>
+          {turn_name(game.basement, turn)}
+        </StartButton>
       }
     </div>
     <footer><HalfPace/><button on.click={on.close()}>"Close"</button></footer>
@@ -26,9 +29,9 @@ view TurnList(on.close) {
 }
 
 // This shows once a real haul has lost something.
-pub view PracticeWorstTurn() {
+pub view DryRunOfWorstTurn() {
   if game.worst_turn is some(turn) {
-    <StartButton on.click={game.practice(turn)}>"Dry run turn {turn}"</StartButton>
+    <StartButton on.click={game.start_dry_run(turn)}>"Dry run turn {turn}"</StartButton>
   }
 }
 
@@ -50,25 +53,13 @@ pub view Report(run: DryRun) {
     </ul>
     <HalfPace/>
     <footer>
-      <StartButton class="primary" autofocus on.click={game.practice(run.turn)}>
+      <StartButton class="primary" autofocus on.click={game.start_dry_run(run.turn)}>
         "Again"
       </StartButton>
       if run.turn < game.basement.turns.size {
-        <StartButton on.click={game.practice(run.turn + 1)}>"Next turn"</StartButton>
+        <StartButton on.click={game.start_dry_run(run.turn + 1)}>"Next turn"</StartButton>
       }
       <button on.click={game.give_up()}>"Back to the workshop"</button>
     </footer>
   </section>
-}
-
-pub view HalfPace() {
-  <label class="half-pace">
-    <input
-      type="checkbox"
-      role="switch"
-      checked={game.chosen_pace == :half}
-      on.change={game.choose_pace(if checked { :half } else { :full })}
-    />
-    "Half pace"
-  </label>
 }
