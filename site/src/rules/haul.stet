@@ -142,11 +142,11 @@ pub fn Haul.step(edit self, button: Button, plan: Plan) {
   }
 
   // A boat that the prompt calls stuck is just where it was.
-  claim if hauling_words(self).0 == "Stuck" { @carry.pose == old @carry.pose }
+  claim if hauling_words(self).heading == "Stuck" { @carry.pose == old @carry.pose }
 
   // The prompt says whether a push failed to move the mast, was turned aside, or went as aimed.
   claim if button == :up and not @is_out {
-    hauling_words(self).0
+    hauling_words(self).heading
       == if @carry.pose.mast() == was {
         "Stuck"
       } else if @carry.pose != unhindered.pose {
@@ -156,7 +156,7 @@ pub fn Haul.step(edit self, button: Button, plan: Plan) {
       }
   }
 
-  claim if button == :down and not @is_out { hauling_words(self).0 == "Pivoting" }
+  claim if button == :down and not @is_out { hauling_words(self).heading == "Pivoting" }
 
   if @is_out { return }
   wanted = @carry.next(button, plan.route.guide, @strain > 0)

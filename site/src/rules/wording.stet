@@ -1,6 +1,7 @@
-// What the page says about a haul, a hull and a voyage.
+// What the page says about a haul, a dry run, a hull and a voyage. Fixed labels stay in the views.
 import ./basement { Basement }
 import ./carry { Pace }
+import ./dry_run { DryRun }
 import ./haul { Haul }
 import ./hull { Hull }
 import ./logbook { Score }
@@ -8,21 +9,55 @@ import ./pond { marks }
 import ./ring { Mark }
 import ./voyage { Voyage, veer_of }
 
+// A heading, and a line to go under it.
+pub data Words { heading: Text, line: Text }
+
+fn Words.new(take heading: Text, take line: Text) -> Words { Words { heading, line } }
+
 pub fn percent_text(thousandths: Int) -> Text {
   if thousandths == 1000 { "100%" } else { "{thousandths / 10}.{thousandths % 10}%" }
 }
 
-// The prompt: what's happening, and what to do next.
-pub fn hauling_words(haul: Haul) -> (Text, Text) {
-  if haul.is_out { return ("Out!", "Daylight at last") }
-  if haul.carry.swing is not none { return ("Pivoting", "Let go to push") }
+// This and the next three are the prompt, which says what's happening and what to do next.
+pub fn hauling_words(haul: Haul) -> Words {
+  if haul.is_out { return Words("Out!", "Daylight at last") }
+  if haul.carry.swing is not none { return Words("Pivoting", "Let go to push") }
   doing = match haul.headway {
     :free => "Pushing"
     :sliding => "Sliding"
     :stuck => "Stuck"
   }
 
-  (doing, "Hold to pivot")
+  Words(doing, "Hold to pivot")
+}
+
+pub fn dry_run_words(run: DryRun, haul: Haul) -> Words {
+  if not run.is_over { return hauling_words(haul) }
+  Words(if haul.headway == :stuck { "Stuck" } else { "Through!" }, "End of the dry run")
+}
+
+pub fn watching_words(haul: Haul) -> Words {
+  if haul.is_out { return Words("It does fit!", "Now it’s your turn") }
+  Words(if haul.carry.swing is none { "Button up" } else { "Button down" }, "The recorded route")
+}
+
+pub fn sailing_words(voyage: Voyage) -> Words {
+  is_leaking = not voyage.leaks.is_empty()
+  match voyage.outcome {
+    :home => Words("Home!", "Put the kettle on")
+    :sunk => Words("Sunk", "It’s only waist deep")
+    :afloat if voyage.helm is none =>
+      Words(if is_leaking { "Bailing" } else { "Sailing" }, "Hold to steer")
+    :afloat => Words("Steering", if is_leaking { "Let go to bail" } else { "Let go to sail on" })
+  }
+}
+
+pub fn next_mark_text(voyage: Voyage) -> Text {
+  if voyage.marks_reached < marks.size - 1 {
+    "Make for buoy {voyage.marks_reached + 1} of {marks.size - 1}"
+  } else {
+    "Make for the jetty"
+  }
 }
 
 pub fn inspection_title(hull: Hull) -> Text {
@@ -76,8 +111,7 @@ pub fn mark_text(mark: Mark?) -> Text {
   "{timing}, {line}"
 }
 
-// A title, and a line to go under it.
-pub fn verdict(voyage: Voyage) -> (Text, Text) {
+pub fn verdict(voyage: Voyage) -> Words {
   if voyage.outcome == :sunk {
     short_of = if voyage.marks_reached == marks.size - 1 {
       "the jetty"
@@ -85,16 +119,22 @@ pub fn verdict(voyage: Voyage) -> (Text, Text) {
       "buoy {voyage.marks_reached + 1}"
     }
 
-    return (
+    return Words(
       "Gone to the bottom",
       "She sank short of {short_of}. The next boat will be built in the garage.",
     )
   }
 
-  if voyage.hull.is_unscratched() { return ("Worth every year", "Even the ducks are impressed.") }
-  if voyage.leaks.is_empty() { return ("Home and dry", "The scrapes give her character.") }
-  if voyage.percent_full() == 0 { return ("Home and damp", "The bucket kept up, just.") }
-  ("Home and damp", "She came in {voyage.percent_full()}% full of pond, but she came in.")
+  if voyage.hull.is_unscratched() {
+    return Words("Worth every year", "Even the ducks are impressed.")
+  }
+
+  if voyage.leaks.is_empty() {
+    return Words("Home and dry", "The scrapes give her character.")
+  }
+
+  if voyage.percent_full() == 0 { return Words("Home and damp", "The bucket kept up, just.") }
+  Words("Home and damp", "She came in {voyage.percent_full()}% full of pond, but she came in.")
 }
 
 pub fn pace_remark(voyage: Voyage, hauled_at: Pace) -> Text? {

@@ -30,15 +30,16 @@ test "the inspection says what the damage is, and what it will do" {
   expect course_report(hull_without([rect_in_cm(-200, 20, 200, 90)])) == "Veers right"
 }
 
-fn verdict_without(bite: Rect) -> (Text, Text) { verdict(sailed_well(hull_without([bite]))) }
+fn verdict_without(bite: Rect) -> Words { verdict(sailed_well(hull_without([bite]))) }
 
 test "the verdict says how the voyage ended" {
-  expect verdict(sailed_well(Hull())).0 == "Worth every year"
-  expect verdict_without(rect_in_cm(-16, 52, -12, 90)).0 == "Home and dry"
+  expect verdict(sailed_well(Hull())).heading == "Worth every year"
+  expect verdict_without(rect_in_cm(-16, 52, -12, 90)).heading == "Home and dry"
   expect verdict_without(rect_in_cm(-16, 40, -12, 90))
-    == ("Home and damp", "The bucket kept up, just.")
-  expect verdict_without(rect_in_cm(-40, 40, 40, 90)).1.contains("% full of pond")
-  expect verdict_without(rect_in_cm(-200, -40, 200, 90)).1.starts_with("She sank short of buoy 1.")
+    == Words("Home and damp", "The bucket kept up, just.")
+  expect verdict_without(rect_in_cm(-40, 40, 40, 90)).line.contains("% full of pond")
+  expect verdict_without(rect_in_cm(-200, -40, 200, 90)).line
+    .starts_with("She sank short of buoy 1.")
 }
 
 test "the verdict mentions half pace only if that cost a star" {

@@ -7,12 +7,11 @@ import ../records
 import ../rules/house { House, turn_count }
 import ../rules/logbook { Star }
 import ../rules/voyage { Voyage }
-import ../rules/wording {
-  course_report, inspection_title, leak_report, pace_remark, percent_text, verdict,
-}
+import ../rules/wording { course_report, inspection_title, leak_report, pace_remark, verdict }
 import ../sound
 import ./diagrams { Damage, FloorPlan }
 import ./dry_runs { ChooseTurn, DryRunOfWorstTurn }
+import ./figures { HullFigures }
 import ./houses { HousePicker, Stars }
 
 pub view Briefing() {
@@ -73,8 +72,7 @@ pub view Inspection() {
     </header>
     <figure class="blueprint"><Damage hull={@hull}/></figure>
     <dl class="figures">
-      <div><dt>"Hull"</dt><dd>{percent_text(@hull.thousandths_left())}</dd></div>
-      <div><dt>"Leaks"</dt><dd>{@hull.leaks().size}</dd></div>
+      <HullFigures hull={@hull}/>
       <div><dt>"Course"</dt><dd>{course_report(@hull)}</dd></div>
     </dl>
     <p>
@@ -94,7 +92,7 @@ pub view Verdict(voyage: Voyage) {
   live next_house = if voyage.outcome == :home { House.of(game.basement.house + 1) } else { none }
 
   <section class="sheet" aria-label="The verdict">
-    <header><h2>{@words.0}</h2><p>{@words.1}</p></header>
+    <header><h2>{@words.heading}</h2><p>{@words.line}</p></header>
     <FailedSave/>
     <ul class="awards">
       for star in Star.all {
@@ -109,8 +107,7 @@ pub view Verdict(voyage: Voyage) {
     </ul>
     if pace_remark(voyage, game.hauled_at) is some(remark) { <p>{remark}</p> }
     <dl class="figures">
-      <div><dt>"Hull"</dt><dd>{percent_text(voyage.hull.thousandths_left())}</dd></div>
-      <div><dt>"Leaks"</dt><dd>{voyage.leaks.size}</dd></div>
+      <HullFigures hull={voyage.hull}/>
       <div><dt>"Time afloat"</dt><dd>"{voyage.seconds().to_fixed(1)} s"</dd></div>
     </dl>
     <footer>

@@ -3,8 +3,9 @@ import widgets/dialog { Dialog }
 import ../controls/double_click { StartButton }
 import ../game
 import ../rules/dry_run { DryRun }
-import ../rules/wording { dry_run_title, mark_text, percent_text, turn_name }
+import ../rules/wording { dry_run_title, mark_text, turn_name }
 import ./diagrams { Damage }
+import ./figures { HullFigures }
 import ./pace { HalfPace }
 
 pub view ChooseTurn() {
@@ -44,10 +45,7 @@ pub view Report(run: DryRun) {
       <p>{turn_name(game.basement, run.turn)}</p>
     </header>
     <figure class="blueprint"><Damage hull={@hull}/></figure>
-    <dl class="figures">
-      <div><dt>"Hull"</dt><dd>{percent_text(@hull.thousandths_left())}</dd></div>
-      <div><dt>"Leaks"</dt><dd>{@hull.leaks().size}</dd></div>
-    </dl>
+    <dl class="figures"><HullFigures hull={@hull}/></dl>
     <ul class="rings">
       for index, mark in run.marks() key index { <li>"Ring {index + 1}: {mark_text(mark)}"</li> }
     </ul>

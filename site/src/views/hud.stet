@@ -1,11 +1,12 @@
 // What's over the canvas while the boat is moving.
 import ../game
-import ../rules/haul { Haul }
 import ../rules/hull { Hull }
-import ../rules/pond { marks }
 import ../rules/voyage { Voyage }
-import ../rules/wording { hauling_words, percent_text }
+import ../rules/wording {
+  Words, dry_run_words, hauling_words, next_mark_text, sailing_words, watching_words,
+}
 import ./diagrams { Damage, FloorPlan }
+import ./figures { HullFigures }
 
 pub view HaulingHud() {
   <Gauges hull={game.haul.hull}/>
@@ -29,13 +30,7 @@ pub view SailingHud(voyage: Voyage) {
     <div class="water" class.high={voyage.percent_full() >= 70}>
       <div style.width="{voyage.percent_full()}%"></div>
     </div>
-    <p>
-      if voyage.marks_reached < marks.size - 1 {
-        "Make for buoy {voyage.marks_reached + 1} of {marks.size - 1}"
-      } else {
-        "Make for the jetty"
-      }
-    </p>
+    <p>{next_mark_text(voyage)}</p>
   </section>
   <Prompt words={sailing_words(voyage)} is_held={voyage.helm is not none}/>
 }
@@ -43,37 +38,19 @@ pub view SailingHud(voyage: Voyage) {
 view Gauges(hull: Hull) {
   <section class="gauges panel" aria-label="The boat">
     <Damage hull={hull}/>
-    <dl class="figures">
-      <div><dt>"Hull"</dt><dd>{percent_text(hull.thousandths_left())}</dd></div>
-      <div><dt>"Leaks"</dt><dd>{hull.leaks().size}</dd></div>
-    </dl>
+    <dl class="figures"><HullFigures hull={hull}/></dl>
   </section>
 }
 
 // This looks like the button, though a press anywhere will do. It says what's happening, and what
 // to do next.
-view Prompt(words: (Text, Text), is_held: Bool) {
-  <p class="prompt" class.held={is_held}><strong>{words.0}</strong><span>{words.1}</span></p>
+view Prompt(words: Words, is_held: Bool) {
+  <p class="prompt" class.held={is_held}>
+    <strong>{words.heading}</strong><span>{words.line}</span>
+  </p>
 }
 
-fn basement_words() -> (Text, Text) {
+fn basement_words() -> Words {
   if game.phase == :watching { return watching_words(game.haul) }
-  if game.dry_run?.is_over != true { return hauling_words(game.haul) }
-  (if game.haul.headway == :stuck { "Stuck" } else { "Through!" }, "End of the dry run")
-}
-
-fn watching_words(haul: Haul) -> (Text, Text) {
-  if haul.is_out { return ("It does fit!", "Now it’s your turn") }
-  (if haul.carry.swing is none { "Button up" } else { "Button down" }, "The recorded route")
-}
-
-fn sailing_words(voyage: Voyage) -> (Text, Text) {
-  is_leaking = not voyage.leaks.is_empty()
-  match voyage.outcome {
-    :home => ("Home!", "Put the kettle on")
-    :sunk => ("Sunk", "It’s only waist deep")
-    :afloat if voyage.helm is none =>
-      (if is_leaking { "Bailing" } else { "Sailing" }, "Hold to steer")
-    :afloat => ("Steering", if is_leaking { "Let go to bail" } else { "Let go to sail on" })
-  }
+  if game.dry_run is some(run) { dry_run_words(run, game.haul) } else { hauling_words(game.haul) }
 }
