@@ -10,6 +10,9 @@
   --faded-ink: #6a5750;
   --blueprint: #1f4a7c;
   --yellow: #ffd95e;
+  --red: #b8372b;
+  --tan: #ecdcba;
+  --dark-tan: #e3cfa4;
   --edge: clamp(8px, 1.6vmin, 16px);
   background: var(--ink);
   overflow: hidden;
@@ -32,8 +35,8 @@ canvas {
 dialog { background: var(--paper); color: var(--ink) }
 h2 { font-family: var(--font-heading); font-weight: 700 }
 dialog h2 { font-size: 1.7rem }
-footer > button:not(.primary) { background: #ecdcba }
-footer > button:not(.primary):hover { background: #e3cfa4 }
+footer > button:not(.primary) { background: var(--tan) }
+footer > button:not(.primary):hover { background: var(--dark-tan) }
 
 /* Figures */
 
@@ -119,7 +122,7 @@ footer > button:not(.primary):hover { background: #e3cfa4 }
   color: var(--paper);
 }
 
-.tools .my-turn { width: auto; padding: 0 18px; border-radius: 22px; background: #b8372b }
+.tools .my-turn { width: auto; padding: 0 18px; border-radius: 22px; background: var(--red) }
 .tools button:hover { color: var(--yellow) }
 
 .modes {
@@ -156,7 +159,7 @@ footer > button:not(.primary):hover { background: #e3cfa4 }
 
 .sheet h1 { margin: 0; font-size: 2.7rem; line-height: 1 }
 .sheet h1 span { display: block }
-.sheet h1 small { color: #b8372b; font-size: 0.6em; font-style: italic; font-weight: 400 }
+.sheet h1 small { color: var(--red); font-size: 0.6em; font-style: italic; font-weight: 400 }
 .sheet header h2 { margin: 0; font-size: 2rem; line-height: 1.1 }
 
 .sheet header p {
@@ -166,7 +169,7 @@ footer > button:not(.primary):hover { background: #e3cfa4 }
 }
 
 .sheet > p { margin: 0; font-size: 0.95rem; line-height: 1.35 }
-.missing-house, .failed-save { color: #b8372b }
+.missing-house, .failed-save { color: var(--red) }
 .sheet .figures { justify-content: space-between }
 
 .sheet > footer {
@@ -213,7 +216,7 @@ footer > button:not(.primary):hover { background: #e3cfa4 }
 }
 
 .how-to li { display: grid; grid-template-columns: 22px 1fr; gap: 10px; margin: 0 }
-.how-to svg { width: 20px; height: 20px; color: #b8372b }
+.how-to svg { width: 20px; height: 20px; color: var(--red) }
 
 /* Stars and houses */
 
@@ -245,10 +248,10 @@ footer > button:not(.primary):hover { background: #e3cfa4 }
   gap: 2px;
   padding: 8px 0;
   border-radius: 10px;
-  background: #ecdcba;
+  background: var(--tan);
 }
 
-.houses button:hover { background: #e3cfa4 }
+.houses button:hover { background: var(--dark-tan) }
 .houses button[aria-current="true"] { background: var(--blueprint); color: white }
 .houses strong { font: 700 1.4rem var(--font-heading) }
 .houses small { color: inherit }
@@ -258,8 +261,8 @@ footer > button:not(.primary):hover { background: #e3cfa4 }
 /* Dry runs */
 
 .turns { display: grid; grid-template-columns: repeat(auto-fit, minmax(160px, 1fr)); gap: 6px }
-.turns button { justify-content: start; background: #ecdcba; white-space: nowrap }
-.turns button:hover { background: #e3cfa4 }
+.turns button { justify-content: start; background: var(--tan); white-space: nowrap }
+.turns button:hover { background: var(--dark-tan) }
 :is(.turn-list, .pause) button { min-height: 40px; padding-inline: 9px }
 
 .half-pace { align-content: center; min-height: 40px; white-space: nowrap }
@@ -340,26 +343,28 @@ footer > button:not(.primary):hover { background: #e3cfa4 }
 
 @media (max-height: 440px) and (orientation: landscape) {
   .sheet { left: var(--edge); gap: 6px; width: min(490px, 100% - 44px - 3 * var(--edge)) }
-  .missing-house + .failed-save { margin-top: -6px }
   .awards li { gap: 2px }
   .awards svg { width: 26px; height: 26px }
 
-  /* The damage is drawn beside its figures. */
-  .inspection { grid-template-columns: 150px 1fr; align-items: center; column-gap: 16px }
-  .inspection > :not(.blueprint, .figures) { grid-column: span 2 }
-  .inspection .damage { height: 48px }
+  /* The briefing has room for both of its red lines only if there's no gap between them. */
+  .missing-house + .failed-save { margin-top: -6px }
 
-  /* The report's switch goes beside those, and the turns go three to a row. */
+  /* The damage is drawn beside its figures, and the report's switch goes beside those. */
+  .inspection, .report { align-items: center; column-gap: 16px }
+  .inspection { grid-template-columns: 150px 1fr }
   .report { grid-template-columns: 150px 1fr auto }
-  .report > :not(.blueprint, .figures) { grid-column: 1 / -1 }
+  :is(.inspection, .report) > :not(.blueprint, .figures) { grid-column: 1 / -1 }
   .report > .half-pace { grid-area: 2 / 3 }
+  .blueprint > .damage { height: 48px }
+
+  /* The turns go three to a row. */
   .turn-list { width: 34rem }
 }
 
 /* The briefing's four buttons go two by two, where three don't fit in a row. */
 
 @media (max-width: 374px) {
-  .how-to + footer > .primary { flex-basis: 50% }
+  .briefing > footer > .primary { flex-basis: 50% }
 }
 
 /* There's no room for "My turn" between the gauge and the other tools, so it goes under them. */

@@ -15,7 +15,7 @@ import ./figures { HullFigures }
 import ./houses { HousePicker, Stars }
 
 pub view Briefing() {
-  <section class="sheet" aria-label="Before you start">
+  <section class="sheet briefing" aria-label="Before you start">
     <header>
       <h1>"The Boat " <span><small>"in the"</small> " Basement"</span></h1>
       <p>"Eleven years to build. Nobody measured the hall."</p>

@@ -39,7 +39,7 @@ pub view DryRunOfWorstTurn() {
 pub view Report(run: DryRun) {
   live hull = game.haul.hull
 
-  <section class="sheet inspection report" aria-label="The report">
+  <section class="sheet report" aria-label="The report">
     <header>
       <h2>{dry_run_title(game.haul)}</h2>
       <p>{turn_name(game.basement, run.turn)}</p>
